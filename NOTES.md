@@ -1,0 +1,16 @@
+# Notes
+
+## Open questions
+- **When are the ground contacts?** SPEC.md's inputs don't include them. So each load is filled as far as it safely can be, and the build prints the ticks that it covers. Nothing checks that there's a contact in time to send the next one.
+- **May the satellite run two commands at one tick?** Assumed yes, one after the other. The activity that started first goes first, then the one that's listed first, and a sequence's steps keep their order.
+- **What state does the week start in?** Assumed the safe state, since last week's last load ended there.
+- **Do commands take time?** Assumed not: a state changes at its command's tick. To cover a slow move, end its sequence with a later command.
+
+## Rules that must always hold
+1. Every load leaves the equipment in its safe state, so nothing is left on if the next one never arrives.
+2. The loads run exactly the commands that I asked for, with my arguments, at my ticks. None is lost, added or moved.
+3. An argument outside its allowed range stops the build. It's never clamped or cut to fit.
+4. No load needs more sequence slots, call slots or bytes than the satellite has.
+5. No activity is cut in two, and each load has finished before the next one starts.
+6. The check never passes a load that's damaged, unsafe, too large or made for other commands.
+7. A build gives me all of its loads or none, and never mixes them with older ones.
