@@ -1,0 +1,63 @@
+const example: Str = embed "../example/dictionary.txt"
+
+const start = """
+  limit sequence_slots 1
+  limit call_slots 2
+  limit bytes 99
+  state lamp on off safe=off
+  command LAMP 7
+    arg power off on
+    arg level 1..9
+
+  """
+
+test "reads the example" {
+  dictionary = parse(example)
+  expect dictionary.limits == Room { sequence_slots: 2, call_slots: 6, bytes: 128 }
+  expect dictionary.find_command("EXPOSE") == 5
+  expose = dictionary.commands[5]
+  expect expose.opcode == 0x23
+  expect expose.arguments.map(each => each.allowed())
+    == ["1..5000", "red or green or blue or infrared"]
+  expect expose.needs == [Need { state: 0, value: 1 }, Need { state: 1, value: 1 }]
+  expect dictionary.commands[0].sets.get(2) is some(:to(1))
+}
+
+test "choices are matched to a state's values by name, whatever their order" {
+  dictionary = parse(start + "sets lamp=$power")
+  expect dictionary.states[0].safe == 1
+  expect dictionary.commands[0].sets.get(0) is some(:by_choice(0, [1, 0]))
+}
+
+table Bad        | lines: Str                         | message: Str {
+  keyword        | "comand X 1"                       | "expected limit, state, command, arg, needs or sets"
+  limit_twice    | "limit bytes 5"                    | "limit bytes is given twice"
+  limit_name     | "limit slots 5"                    | "the limits are sequence_slots, call_slots and bytes"
+  no_safe        | "state fan on off"                 | "expected: state NAME VALUE... safe=VALUE"
+  odd_safe       | "state fan on off safe=idle"       | "state fan has no value idle"
+  state_twice    | "state lamp a b safe=a"            | "lamp is already a state"
+  name_twice     | "command LAMP 8"                   | "LAMP is already a command"
+  opcode_twice   | "command FAN 0x7"                  | "LAMP already has opcode 0x7"
+  large_opcode   | "command FAN 65536"                | "an opcode is a number from 0 to 0xFFFF"
+  argument_twice | "arg level 1..2"                   | "level is already an argument of LAMP"
+  empty_range    | "arg size 2..1"                    | "'2..1' isn't a range, low..high"
+  unknown_state  | "needs fan=on"                     | "no state fan is declared above"
+  unknown_value  | "sets lamp=dim"                    | "state lamp has no value dim"
+  by_number      | "sets lamp=$level"                 | "no argument level with choices is declared above"
+  odd_choice     | "arg mode on dim\nsets lamp=$mode" | "state lamp has no value dim"
+  sets_twice     | "sets lamp=on\nsets lamp=off"      | "LAMP already sets lamp"
+  needs_twice    | "needs lamp=on\nneeds lamp=off"    | "LAMP already needs lamp"
+}
+
+test "a mistake is reported with its line" {
+  bad = each(Bad.all)
+  expect parse(start + bad.lines) fails Mistake { line, message }
+    and line == 7 + bad.lines.lines().size
+    and message == bad.message
+}
+
+test "every limit is required, and details follow a command" {
+  expect parse("") fails Mistake { line: none, message: "limit sequence_slots is missing" }
+  expect parse("limit bytes -1") fails Mistake { message: "a limit can't be negative", .. }
+  expect parse("arg x 1..2") fails Mistake { line: 1, message: "arg has to follow a command" }
+}
