@@ -1,4 +1,4 @@
-const example: Str = embed "../example/dictionary.txt"
+import ./samples
 
 const start = """
   limit sequence_slots 1
@@ -12,7 +12,7 @@ const start = """
   """
 
 test "reads the example" {
-  dictionary = parse(example)
+  dictionary = parse(samples.dictionary_text)
   expect dictionary.limits == Room { sequence_slots: 2, call_slots: 6, bytes: 128 }
   expect dictionary.find_command("EXPOSE") == 5
   expose = dictionary.commands[5]

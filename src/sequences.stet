@@ -1,0 +1,109 @@
+// Reusable sequences: commands at times that count from a call.
+import ./arguments { Argument }
+import ./dictionary { Dictionary }
+import ./source { Line }
+
+pub type Ticks = Int where it >= 0
+
+pub type Operand = constant(Int) | parameter(Size)
+pub data Step { offset: Ticks, command: Size, operands: List<Operand> }
+
+// The steps are in order of their offsets, and the parameters in order of their first use.
+pub data Sequence { name: Text, parameters: List<Argument>, steps: List<Step> } where steps.size > 0
+
+pub fn Sequence.duration(self) -> Ticks { @steps[@steps.size - 1].offset }
+
+// Records that the named parameter fills `argument`, and returns the parameter's position. A
+// parameter allows only the values that suit all of its uses, so this is none if no value would.
+pub fn use_parameter(edit parameters: List<Argument>, name: Str, argument: Argument) -> Size? {
+  position = parameters.find_where(parameter => parameter.name == name) else {
+    parameters.push(Argument { ..argument, name })
+    return parameters.size - 1
+  }
+
+  edit parameter = parameters[position]
+  if parameter.choices != argument.choices { return none }
+  parameter.bounds = try parameter.bounds.overlap(argument.bounds)
+  position
+}
+
+pub fn parse(text: Str, dictionary: Dictionary) -> List<Sequence> {
+  lines = source.lines(text)
+  var sequences = List<Sequence>(), rest = lines[..]
+  while rest.first() is some(heading) {
+    step_count = rest[1..].find_where(line => line.first == "sequence") else (rest.size - 1)
+    sequence = parse_sequence(heading, rest[1..1 + step_count], dictionary)
+    if sequences.any(other => other.name == sequence.name) {
+      fail heading.mistake("{sequence.name} is already a sequence")
+    }
+
+    sequences.push(sequence)
+    rest = rest[1 + step_count..]
+  }
+
+  sequences
+}
+
+fn parse_sequence(heading: Line, lines: [Line], dictionary: Dictionary) -> Sequence {
+  if heading.first != "sequence" or heading.rest.is_empty() {
+    fail heading.mistake("expected: sequence NAME PARAMETER...")
+  }
+
+  name = heading.name(heading.rest[0])
+  if dictionary.find_command(name) is not none {
+    fail heading.mistake("{name} is already a command")
+  }
+
+  if lines.is_empty() { fail heading.mistake("{name} has no steps") }
+  declared = heading.distinct_names(heading.rest[1..])
+
+  var parameters = List<Argument>(), steps = List<Step>()
+  for line in lines {
+    step = parse_step(line, dictionary, declared, edit parameters)
+    if steps.last() is some(previous) and step.offset < previous.offset {
+      fail line.mistake("this step is earlier than the one above: times count from the start")
+    }
+
+    steps.push(step)
+  }
+
+  for parameter in declared {
+    if not parameters.any(used => used.name == parameter) {
+      fail heading.mistake("parameter {parameter} is never used")
+    }
+  }
+
+  Sequence { name, parameters, steps }
+}
+
+pub fn parse_ticks(word: Str) -> Ticks? { Ticks.of(try word.parse_digits(10)) }
+
+fn parse_step(
+  line: Line,
+  dictionary: Dictionary,
+  declared: [Text],
+  edit parameters: List<Argument>,
+) -> Step {
+  usage = line.mistake("expected: +TICKS COMMAND NAME=VALUE...")
+  offset = parse_ticks(line.first.strip_prefix("+") else fail usage) else fail usage
+  name = line.rest.first() else fail usage
+  command = dictionary.find_command(name) else fail line.mistake("{name} isn't a command")
+
+  expected = dictionary.commands[command].arguments
+  var operands = List<Operand>()
+  for index, word in arguments.in_order(line, expected, line.rest[1..]) {
+    if word.strip_prefix("$") is some(parameter) {
+      if not declared.any(each => each == parameter) {
+        fail line.mistake("{word} isn't a parameter")
+      }
+
+      position = use_parameter(edit parameters, parameter, expected[index])
+        else fail line.mistake("the uses of {word} need the same choices, or ranges that overlap")
+      operands.push(:parameter(position))
+    } else {
+      operands.push(:constant(expected[index].parse(line, word)))
+    }
+  }
+
+  Step { offset, command, operands }
+}
