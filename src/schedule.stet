@@ -1,0 +1,67 @@
+// Timed calls, and the commands that they expand to. The whole week is a schedule, and so is the
+// part of it in one load.
+import ./arguments { Argument }
+import ./dictionary { Dictionary }
+import ./sequences { Sequence, Step, Ticks }
+
+pub type Target = command(Size) | sequence(Size)
+pub data Call { tick: Ticks, target: Target, values: List<Int> }
+
+// The calls are in order of their ticks.
+pub data Schedule { sequences: List<Sequence>, calls: List<Call> }
+
+// A command that the satellite runs. `call` is the position of the call that it comes from.
+pub data Event { tick: Ticks, command: Size, values: List<Int>, call: Size }
+
+pub fn Target.parameters(self, dictionary: Dictionary, sequences: [Sequence]) -> [Argument] {
+  match self {
+    :command(command) => dictionary.commands[command].arguments
+    :sequence(sequence) => sequences[sequence].parameters
+  }
+}
+
+pub fn Target.duration(self, sequences: [Sequence]) -> Ticks {
+  match self {
+    :command(_) => 0
+    :sequence(sequence) => sequences[sequence].duration()
+  }
+}
+
+// Returns every command in the order that it runs. At one tick, earlier calls go first.
+pub fn Schedule.timeline(self) -> List<Event> {
+  claim every i in 0..result.size {
+    every j in 0..i { result[j].tick <= result[i].tick }
+  }
+
+  var events = List<Event>()
+  for position, call in @calls {
+    match call.target {
+      :command(command) => {
+        events.push(Event { tick: call.tick, command, values: call.values, call: position })
+      }
+      :sequence(sequence) => for step in @sequences[sequence].steps {
+        events.push(step_event(step, call, position))
+      }
+    }
+  }
+
+  events.sort_by_int(event => event.tick)
+  events
+}
+
+fn step_event(step: Step, call: Call, position: Size) -> Event {
+  values = step.operands.map(operand => match operand {
+    :constant(value) => value
+    :parameter(parameter) => call.values[parameter]
+  })
+
+  Event { tick: call.tick + step.offset, command: step.command, values, call: position }
+}
+
+// Returns the command as operators write it, without its tick.
+pub fn Event.show(self, dictionary: Dictionary) -> Text {
+  command = dictionary.commands[@command]
+  var text = copy command.name
+  for index, argument in command.arguments { text.add(" {argument.show(@values[index])}") }
+  text
+}
