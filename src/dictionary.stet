@@ -23,6 +23,8 @@ pub data Need { state: Size, value: Size }
 // A command sets a state to one value, or to the value that goes with an argument's choice.
 pub type Effect = to(Size) | by_choice(argument: Size, values: List<Size>)
 
+pub fn State.show(self, value: Size) -> Text { "{@name}={@values[value]}" }
+
 pub fn Dictionary.find_command(self, name: Str) -> Size? {
   @commands.find_where(command => command.name == name)
 }
