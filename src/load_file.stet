@@ -1,0 +1,40 @@
+// Writes and reads the binary loads that FORMAT.md describes.
+import crc
+import cursor { Cursor }
+import leb128
+import cursor/bits
+import ./arguments { Argument }
+import ./dictionary { Dictionary }
+import ./schedule { Call, Schedule, Target }
+import ./sequences { Operand, Sequence, Step, Ticks }
+
+part load_file/writing
+
+const magic = "SAT1"
+
+// The header and the trailer, which are the same size in every load.
+pub const frame_bytes = 24
+
+// Which build a load is from, and where it comes among that build's loads.
+pub data Label { build: u32, number: u32, count: u32 } where 1 <= number <= count
+
+// A dictionary, and what all of its loads need from it.
+pub type Codec { pub readonly dictionary: Dictionary, fingerprint: u32 }
+
+pub fn Codec.new(take dictionary: Dictionary) -> Codec {
+  Codec { fingerprint: fingerprint(dictionary), dictionary }
+}
+
+fn fingerprint(dictionary: Dictionary) -> u32 {
+  var text = ""
+  for command in dictionary.commands.sorted_by(each => each.opcode) {
+    text.add("{command.opcode} {command.name}")
+    for Argument { name, bounds, choices } in command.arguments {
+      text.add(" {name}:{bounds.low}..{bounds.high}:{choices.join(",")}")
+    }
+
+    text.add("\n")
+  }
+
+  crc.crc32(0, text)
+}
