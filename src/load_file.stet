@@ -8,7 +8,7 @@ import ./dictionary { Dictionary }
 import ./schedule { Call, Schedule, Target }
 import ./sequences { Operand, Sequence, Step, Ticks }
 
-part load_file/writing
+part load_file/reading, load_file/writing
 
 const magic = "SAT1"
 
@@ -18,11 +18,19 @@ pub const frame_bytes = 24
 // Which build a load is from, and where it comes among that build's loads.
 pub data Label { build: u32, number: u32, count: u32 } where 1 <= number <= count
 
+// A load that has been read, and the size of its file.
+pub data Load { label: Label, schedule: Schedule, bytes: Size }
+
+// Why a load can't be accepted.
+pub data Flaw { message: Text }
+
 // A dictionary, and what all of its loads need from it.
-pub type Codec { pub readonly dictionary: Dictionary, fingerprint: u32 }
+pub type Codec { pub readonly dictionary: Dictionary, fingerprint: u32, by_opcode: Map<Int, Size> }
 
 pub fn Codec.new(take dictionary: Dictionary) -> Codec {
-  Codec { fingerprint: fingerprint(dictionary), dictionary }
+  var by_opcode = Map<Int, Size>()
+  for position, command in dictionary.commands { by_opcode[Int(command.opcode)] = position }
+  Codec { fingerprint: fingerprint(dictionary), by_opcode, dictionary }
 }
 
 fn fingerprint(dictionary: Dictionary) -> u32 {

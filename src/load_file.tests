@@ -37,3 +37,85 @@ test "a load's bytes are as FORMAT.md says" {
   schedule = schedule_of(known, blink, "300 BLINK level=3\n310 LAMP power=on level=9")
   expect Codec(known).frame(label, encode_body(known, schedule)) == sample()
 }
+
+fn lamp_codec() -> Codec { Codec(dictionary.parse(lamp)) }
+
+test "a load expands with only the dictionary" {
+  codec = lamp_codec()
+  load = codec.decode(sample())
+  expect load.label == label and load.bytes == 43
+  expect load.schedule.timeline().map(event => "{event.tick} {event.show(codec.dictionary)}")
+    == ["300 LAMP power=on level=3", "305 LAMP power=off level=1", "310 LAMP power=on level=9"]
+}
+
+test "any tick, opcode and range reads back the same" (
+  numbers: [Int; 3],
+  times: [Ticks; 2],
+  opcode: u16,
+) {
+  [low, value, high] = numbers.sorted() else panic("there are three")
+  [start, end] = times.sorted() else panic("there are two")
+  known = dictionary.parse(lamp.replace("LAMP 7", "LAMP {opcode}").replace("1..9", "{low}..{high}"))
+
+  steps = "sequence S p n\n+0 LAMP power=on level=$n\n+{end - start} LAMP power=$p level={high}"
+  week = "{start} S n={value} p=off\n{end} LAMP power=on level={low}"
+  codec = Codec(known)
+  load = codec.decode(codec.frame(label, encode_body(known, schedule_of(known, steps, week))))
+  expect load.schedule.timeline().map(event => (event.tick, event.values[0], event.values[1]))
+    == [(start, 1, value), (end, 0, high), (end, 1, low)]
+}
+
+test "every flipped bit and every cut is noticed" {
+  codec = lamp_codec()
+  for at in 0..sample().size {
+    expect codec.decode(sample()[..at]) fails Flaw { .. }
+    for bit in 0..8 {
+      var file = sample()
+      file[at] ^= u8(1) << bit
+      expect codec.decode(file) fails Flaw { .. }
+    }
+  }
+}
+
+test "a load is refused if the commands have changed, but not if only the limits have" {
+  (from, to) = each(("1..9", "2..10"), ("off on", "on off"), ("LAMP", "FAN"))
+  expect Codec(dictionary.parse(lamp.replace(from, to))).decode(sample()) fails Flaw {
+    message: "it was built for a dictionary with other commands",
+  }
+
+  expect Codec(dictionary.parse(lamp.replace("999", "5"))).decode(sample()) succeeds
+}
+
+// The checksum is right, as it would be from a faulty builder.
+fn flaw_in_body(hex: Str) -> Text {
+  codec = lamp_codec()
+  _ = codec.decode(codec.frame(label, bytes_of(hex))) catch Flaw { message } { return message }
+  "none"
+}
+
+test flaw_in_body {
+  "0100 00 01 000e"                             => "none"
+  "00 00 00"                                    => "it has no calls"
+  "0148 00 01 000e"                             => "level is out of range: expected 1..9"
+  "0101 00 01 000e"                             => "it has data that nothing uses"
+  "020000 00 01 000e"                           => "it has data that nothing uses"
+  "0100 00 01 000e 00"                          => "it has data that nothing uses"
+  "00 00 01 000e"                               => "a field is cut short or too large"
+  "00 00 ffffffffffffffff7f"                    => "a field is cut short or too large"
+  "00 00 ffffffffffffffffff01"                  => "a number is too large"
+  "00 00 01 0010"                               => "no command has opcode 8"
+  "00 00 01 0001"                               => "it calls slot 0, which is empty"
+  "00 01 00 01 0001"                            => "the sequence in slot 0 has no steps"
+  "00 01 01 00070101 01 0001"                   => "no value suits every use of parameter 1"
+  "0100 01 01 01070000 01 ffffffffffffffff7f01" => "it runs past the last possible tick"
+}
+
+test "whatever a body holds, what's accepted is in range" (changes: List<(u8, u8)>) {
+  codec = lamp_codec()
+  var body = copy sample()[20..39]
+  for (at, byte) in changes {
+    body[Int(at) % body.size] = byte
+    load = codec.decode(codec.frame(label, body)) catch _ { continue }
+    expect load.schedule.timeline().all(event => event.values is [0..=1, 1..=9])
+  }
+}
