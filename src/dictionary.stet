@@ -23,6 +23,26 @@ pub data Need { state: Size, value: Size }
 // A command sets a state to one value, or to the value that goes with an argument's choice.
 pub type Effect = to(Size) | by_choice(argument: Size, values: List<Size>)
 
+pub fn Room.fits(self, limits: Room) -> Bool {
+  @sequence_slots <= limits.sequence_slots
+    and @call_slots <= limits.call_slots
+    and @bytes <= limits.bytes
+}
+
+// Describes what doesn't fit.
+pub fn Room.excess(self, limits: Room) -> Text {
+  amounts = [
+    (@sequence_slots, limits.sequence_slots, "sequence slot"),
+    (@call_slots, limits.call_slots, "call slot"),
+    (@bytes, limits.bytes, "byte"),
+  ]
+
+  amounts
+    .filter(((used, limit, _)) => used > limit)
+    .map(((used, limit, noun)) => "{used.with_noun(noun, "{noun}s")} (the limit is {limit})")
+    .join(" and ")
+}
+
 pub fn State.show(self, value: Size) -> Text { "{@name}={@values[value]}" }
 
 pub fn Dictionary.find_command(self, name: Str) -> Size? {

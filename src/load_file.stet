@@ -4,7 +4,7 @@ import cursor { Cursor }
 import leb128
 import cursor/bits
 import ./arguments { Argument }
-import ./dictionary { Dictionary }
+import ./dictionary { Dictionary, Room }
 import ./schedule { Call, Schedule, Target }
 import ./sequences { Operand, Sequence, Step, Ticks }
 
@@ -20,6 +20,8 @@ pub data Label { build: u32, number: u32, count: u32 } where 1 <= number <= coun
 
 // A load that has been read, and the size of its file.
 pub data Load { label: Label, schedule: Schedule, bytes: Size }
+
+pub fn Load.room(self) -> Room { @schedule.room(@bytes) }
 
 // Why a load can't be accepted.
 pub data Flaw { message: Text }

@@ -1,14 +1,14 @@
 // Timed calls, and the commands that they expand to. The whole week is a schedule, and so is the
 // part of it in one load.
 import ./arguments { Argument }
-import ./dictionary { Dictionary }
+import ./dictionary { Dictionary, Room }
 import ./sequences { Sequence, Step, Ticks }
 
 pub type Target = command(Size) | sequence(Size)
 pub data Call { tick: Ticks, target: Target, values: List<Int> }
 
 // The calls are in order of their ticks.
-pub data Schedule { sequences: List<Sequence>, calls: List<Call> }
+pub data Schedule { sequences: List<Sequence>, calls: List<Call> } where calls.size > 0
 
 // A command that the satellite runs. `call` is the position of the call that it comes from.
 pub data Event { tick: Ticks, command: Size, values: List<Int>, call: Size }
@@ -25,6 +25,20 @@ pub fn Target.duration(self, sequences: [Sequence]) -> Ticks {
     :command(_) => 0
     :sequence(sequence) => sequences[sequence].duration()
   }
+}
+
+// The tick of the call's last command.
+pub fn Call.last_tick(self, sequences: [Sequence]) -> Ticks { @tick + @target.duration(sequences) }
+
+pub fn Schedule.first_tick(self) -> Ticks { @calls[0].tick }
+
+pub fn Schedule.last_tick(self) -> Ticks {
+  @calls.map(call => call.last_tick(@sequences)).max() else panic("a schedule has a call")
+}
+
+// The room that the schedule takes on board, in a file of this size.
+pub fn Schedule.room(self, bytes: Int) -> Room {
+  Room { sequence_slots: @sequences.size, call_slots: @calls.size, bytes }
 }
 
 // Returns every command in the order that it runs. At one tick, earlier calls go first.

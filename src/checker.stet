@@ -1,0 +1,93 @@
+// Judges loads by what their files hold, with no help from the code that split them.
+import ./dictionary { Dictionary, Room }
+import ./equipment { Hazard, ends_safe, meets_needs }
+import ./load_file { Flaw, Load }
+import ./schedule { Event }
+
+// Checks one load by itself, since the one after it may never arrive.
+pub fn check_load(dictionary: Dictionary, load: Load) {
+  claim succeeds
+    == (load.schedule.sequences.size <= dictionary.limits.sequence_slots
+      and load.schedule.calls.size <= dictionary.limits.call_slots
+      and load.bytes <= dictionary.limits.bytes
+      and meets_needs(dictionary, load.schedule.timeline())
+      and ends_safe(dictionary, load.schedule.timeline()))
+
+  if not load.room().fits(dictionary.limits) {
+    fail flaw(load, "it needs {load.room().excess(dictionary.limits)}")
+  }
+
+  equipment.check(dictionary, load.schedule.timeline()) catch Hazard { message, .. } {
+    fail flaw(load, message)
+  }
+}
+
+// Checks that `next` is the load that comes after `load`.
+pub fn check_handover(load: Load, next: Load) {
+  claim succeeds
+    == (next.label.build == load.label.build
+      and next.label.count == load.label.count
+      and next.label.number == load.label.number + 1
+      and load.schedule.last_tick() < next.schedule.first_tick())
+
+  number = Int(load.label.number)
+  if next.label.build != load.label.build or next.label.count != load.label.count {
+    fail flaw(next, "it's from a different build than load {number}")
+  }
+
+  if next.label.number == number { fail flaw(next, "it's given twice") }
+  if next.label.number != number + 1 { fail flaw(next, "load {number + 1} is missing before it") }
+  if next.schedule.first_tick() <= load.schedule.last_tick() {
+    fail flaw(next, "it starts before load {number} has finished")
+  }
+}
+
+// Checks consecutive loads of one build, which needn't be all of its loads.
+pub fn check_loads(dictionary: Dictionary, loads: [Load]) {
+  claim if succeeds {
+    every load in loads { check_load(dictionary, load) succeeds }
+  }
+
+  claim if succeeds {
+    every i in 1..loads.size { check_handover(loads[i - 1], loads[i]) succeeds }
+  }
+
+  for load in loads { check_load(dictionary, load) }
+  for i in 1..loads.size { check_handover(loads[i - 1], loads[i]) }
+}
+
+fn flaw(load: Load, message: Str) -> Flaw {
+  Flaw { message: "load {load.label.number}: {message}" }
+}
+
+// Returns what the satellite runs if it's sent these loads in turn.
+pub fn expand(loads: [Load]) -> List<Event> { loads.flat_map(load => load.schedule.timeline()) }
+
+pub spec fn same_commands(a: [Event], b: [Event]) -> Bool {
+  a.size == b.size and every i in 0..a.size {
+    a[i].tick == b[i].tick and a[i].command == b[i].command and a[i].values == b[i].values
+  }
+}
+
+pub fn check_request(dictionary: Dictionary, found: [Event], requested: [Event]) {
+  claim succeeds == same_commands(found, requested)
+
+  for at in 0..max(found.size, requested.size) {
+    is_same = found.get(at) is some(a)
+      and requested.get(at) is some(b)
+      and a.tick == b.tick
+      and a.command == b.command
+      and a.values == b.values
+    if not is_same {
+      fail Flaw {
+        message: "the loads run {describe(dictionary, found, at)}"
+          + " where the activities ask for {describe(dictionary, requested, at)}",
+      }
+    }
+  }
+}
+
+fn describe(dictionary: Dictionary, events: [Event], at: Int) -> Text {
+  event = events.get(at) else return "nothing more"
+  "{event.show(dictionary)} at tick {event.tick}"
+}
