@@ -41,6 +41,33 @@ pub fn Schedule.room(self, bytes: Int) -> Room {
   Room { sequence_slots: @sequences.size, call_slots: @calls.size, bytes }
 }
 
+// Returns the calls in `start..end`, with a table of just the sequences that they use. The table
+// keeps its order, so that leaving out a call can never make a load larger.
+pub fn Schedule.portion(self, start: Size, end: Size) -> Schedule {
+  require start < end <= @calls.size
+
+  var calls = copy @calls[start..end], used = List<Size>()
+  for call in calls {
+    if call.target is :sequence(sequence) { used.push(sequence) }
+  }
+
+  used.sort()
+  used.dedup()
+  for edit call in calls {
+    if call.target is :sequence(sequence) {
+      call.target = :sequence(used.partition_point(other => other < sequence))
+    }
+  }
+
+  Schedule { sequences: used.map(sequence => @sequences[sequence]), calls }
+}
+
+pub spec fn in_tick_order(events: [Event]) -> Bool {
+  every i in 0..events.size {
+    every j in 0..i { events[j].tick <= events[i].tick }
+  }
+}
+
 // Returns every command in the order that it runs. At one tick, earlier calls go first.
 pub fn Schedule.timeline(self) -> List<Event> {
   claim every i in 0..result.size {

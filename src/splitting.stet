@@ -1,0 +1,82 @@
+// Chooses where one load ends and the next begins. A position is a count of the calls before it.
+import ./dictionary { Dictionary, Room }
+import ./equipment { Equipment, ends_safe }
+import ./load_file
+import ./schedule { Event, Schedule, in_tick_order }
+
+// The calls in `start..end` don't fit in one load, and it isn't safe to stop among them.
+pub data NoSafeStop { start: Size, end: Size }
+
+spec fn is_safe_before(dictionary: Dictionary, events: [Event], tick: Int) -> Bool {
+  ends_safe(dictionary, events[..events.count(event => event.tick < tick)])
+}
+
+// Returns the positions where a load may end: every earlier activity has finished before the next
+// one's tick, and the equipment is safe. `events` is the week's timeline.
+pub fn safe_stops(dictionary: Dictionary, week: Schedule, events: [Event]) -> List<Size> {
+  proved require in_tick_order(events)
+  claim every stop in result {
+    0 < stop < week.calls.size and is_safe_before(dictionary, events, week.calls[stop].tick)
+  }
+
+  var stops = List<Size>(), equipment = Equipment(dictionary), done: Size = 0, busy_until = 0
+  for position, call in week.calls {
+    invariant done <= events.size and equipment.is_after(dictionary, events[..done])
+    invariant every i in 0..done { events[i].tick < busy_until }
+
+    while done < events.size and events[done].tick < call.tick {
+      invariant done <= events.size and equipment.is_after(dictionary, events[..done])
+      invariant every i in 0..done { events[i].tick < max(busy_until, call.tick) }
+
+      equipment.run(dictionary, events, done)
+      done += 1
+    }
+
+    if position > 0 and busy_until < call.tick and equipment.first_unsafe(dictionary) is none {
+      prove events.count(event => event.tick < call.tick) == done
+      stops.push(position)
+    }
+
+    busy_until = max(busy_until, call.last_tick(week.sequences))
+  }
+
+  stops
+}
+
+// This measures a load by encoding it, so there's no estimate that could differ from the file.
+pub fn room_for(dictionary: Dictionary, week: Schedule, start: Size, end: Size) -> Room {
+  load = week.portion(start, end)
+  load.room(load_file.frame_bytes + load_file.encode_body(dictionary, load).size)
+}
+
+// Splits the week at safe stops. Each load goes as far as it can, which takes the fewest loads.
+pub fn split(dictionary: Dictionary, week: Schedule, events: [Event]) -> List<Schedule> {
+  proved require in_tick_order(events)
+
+  stops: List<Size> = [0] + safe_stops(dictionary, week, events) + [week.calls.size]
+  var loads = List<Schedule>(), from = 0
+  while from < stops.size - 1 {
+    to = from + furthest_stop(dictionary, week, stops[from..])
+    if to == from { fail NoSafeStop { start: stops[from], end: stops[from + 1] } }
+    loads.push(week.portion(stops[from], stops[to]))
+    from = to
+  }
+
+  loads
+}
+
+// Returns the index of the furthest stop that a load can reach from the first. The search doubles
+// before it halves, so that its cost depends on the size of a load and not of the week.
+fn furthest_stop(dictionary: Dictionary, week: Schedule, stops: [Size]) -> Int {
+  var reached = 0, too_far = stops.size
+  while reached + 1 < too_far {
+    tried = min(2 * reached + 1, (reached + too_far) / 2)
+    if room_for(dictionary, week, stops[0], stops[tried]).fits(dictionary.limits) {
+      reached = tried
+    } else {
+      too_far = tried
+    }
+  }
+
+  reached
+}
