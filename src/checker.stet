@@ -49,6 +49,16 @@ pub fn check_loads(dictionary: Dictionary, loads: [Load]) {
   }
 
   claim if succeeds {
+    every load in loads { load.bytes <= dictionary.limits.bytes }
+  }
+
+  claim if succeeds {
+    every load in loads {
+      if load.schedule.timeline() returns events { ends_safe(dictionary, events) }
+    }
+  }
+
+  claim if succeeds {
     every i in 1..loads.size { check_handover(loads[i - 1], loads[i]) succeeds }
   }
 

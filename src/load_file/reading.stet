@@ -2,6 +2,11 @@ part of load_file
 
 // Reads a load, trusting nothing in it. Every value in the result is within its range.
 pub fn Codec.decode(self, file: [u8]) -> Load {
+  claim if succeeds { result.bytes == file.size }
+  claim if succeeds {
+    file.be32(file.size - 4) == crc.crc32(0, file[..file.size - 4])
+  }
+
   if not file.starts_with(magic) or file.size < frame_bytes { fail flaw("it isn't a load") }
   end = file.size - 4
   if file.be32(end) != crc.crc32(0, file[..end]) {

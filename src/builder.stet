@@ -1,0 +1,79 @@
+// Turns the week into load files. The splitter proposes them, and the checker decides.
+import crc
+import ./activities { Week }
+import ./checker { check_loads, expand, same_commands }
+import ./dictionary { Dictionary }
+import ./equipment { Hazard, ends_safe }
+import ./load_file { Codec, Flaw, Label, Load }
+import ./schedule { Schedule }
+import ./source { Mistake }
+import ./splitting { NoSafeStop }
+
+// The files in order, and what each reads back as.
+pub data Build { files: List<List<u8>>, loads: List<Load> }
+
+pub fn build(codec: Codec, week: Week) -> Build {
+  claim if succeeds {
+    result.files.size == result.loads.size
+      and every i in 0..result.files.size { codec.decode(result.files[i]) == result.loads[i] }
+  }
+
+  claim if succeeds { check_loads(codec.dictionary, result.loads) succeeds }
+  claim if succeeds {
+    same_commands(expand(result.loads), week.schedule.timeline())
+  }
+
+  // Whichever load is the last to arrive, nothing is left unsafe.
+  claim if succeeds {
+    every load in result.loads {
+      if load.schedule.timeline() returns events { ends_safe(codec.dictionary, events) }
+    }
+  }
+
+  // No file overflows the satellite's memory.
+  claim if succeeds {
+    every file in result.files { file.size <= codec.dictionary.limits.bytes }
+  }
+
+  dictionary = codec.dictionary
+  requested = week.schedule.timeline()
+  equipment.check(dictionary, requested) catch Hazard { call, message } {
+    fail Mistake { line: week.lines[call], message }
+  }
+
+  portions = splitting.split(dictionary, week.schedule, requested) catch stretch {
+    fail too_large(dictionary, week, stretch)
+  }
+
+  files = encode(codec, portions)
+  {
+    loads = files.map(file => codec.decode(file))
+    check_loads(dictionary, loads)
+    checker.check_request(dictionary, expand(loads), requested)
+    Build { files, loads }
+  } catch Flaw { message } {
+    panic("the loads failed their own check: {message}")
+  }
+}
+
+fn encode(codec: Codec, portions: [Schedule]) -> List<List<u8>> {
+  bodies = portions.map(portion => load_file.encode_body(codec.dictionary, portion))
+
+  // The id comes from the contents, so the same inputs always give the same files.
+  var id: u32 = 0
+  for body in bodies { id = crc.crc32(id, body) }
+
+  List.filled_by(bodies.size, at => {
+    codec.frame(Label { build: id, number: u32(at + 1), count: u32(bodies.size) }, bodies[at])
+  })
+}
+
+fn too_large(dictionary: Dictionary, week: Week, stretch: NoSafeStop) -> Mistake {
+  calls = week.schedule.portion(stretch.start, stretch.end)
+  room = splitting.room_for(dictionary, week.schedule, stretch.start, stretch.end)
+  Mistake {
+    line: week.lines[stretch.start],
+    message: "there's no safe place to stop from tick {calls.first_tick()} to {calls.last_tick()},"
+      + " and that stretch needs {room.excess(dictionary.limits)}",
+  }
+}
