@@ -18,6 +18,9 @@ pub const frame_bytes = 24
 // Which build a load is from, and where it comes among that build's loads.
 pub data Label { build: u32, number: u32, count: u32 } where 1 <= number <= count
 
+// A build's names are padded alike, so that they sort in the order to send them.
+pub fn Label.file_name(self) -> Text { "load-{@number.zero_pad(max(3, "{@count}".size))}.bin" }
+
 // A load that has been read, and the size of its file.
 pub data Load { label: Label, schedule: Schedule, bytes: Size }
 
