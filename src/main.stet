@@ -6,8 +6,9 @@ import io
 import system
 import ./activities { Week }
 import ./builder { Build }
+import ./checker
 import ./dictionary { Dictionary }
-import ./load_file { Codec }
+import ./load_file { Codec, Flaw, Load }
 import ./report
 import ./sequences
 import ./source { Mistake }
@@ -19,11 +20,15 @@ claim before save_loads(_, saved) {
 
 claim never uses files except [files.read, save_loads]
 
+// Loads are only said to have passed if those very loads did.
+claim before report.verdict(passed) { checker.check_loads(loads: passed) returned _ }
+
 // Packs a satellite's timed activities into binary loads that each end in a safe state.
 data Options { command: Command }
 
 type Command =
   | build(BuildOptions)  // write the week's loads
+  | check(CheckOptions)  // expand loads into a timeline, and check them
 
 data BuildOptions {
   dictionary: cli.File,
@@ -31,6 +36,15 @@ data BuildOptions {
   activities: cli.File,
   out: cli.File,  // the folder for the loads, which has to be new or empty
 }
+
+data CheckOptions {
+  dictionary: cli.File,
+  loads: LoadFiles,
+  sequences: cli.File?,   // the sequences that the activities use
+  activities: cli.File?,  // also check that the loads run exactly these activities
+} where (sequences is none) == (activities is none), "--sequences and --activities go together"
+
+type LoadFiles = List<cli.File> where it.size > 0
 
 Options is cli.Cli { command as "COMMAND" }
 
@@ -40,6 +54,8 @@ BuildOptions is cli.Cli {
   activities as "ACTIVITIES",
   out as "--out FOLDER"
 }
+
+CheckOptions is cli.Cli { dictionary as "DICTIONARY", loads as "LOAD" }
 
 // An input breaks a rule, or a file can't be read or written.
 type Failure = refused(Text) | inaccessible(Text)
@@ -93,6 +109,40 @@ fn run_build(options: BuildOptions) {
   Console.print(report.summary(codec.dictionary.limits, built.loads).trim_end())
 }
 
+fn read_load(codec: Codec, file: cli.File) -> Load {
+  codec.decode(read_file(file)) catch Flaw { message } {
+    fail Failure.refused("{file.path()}: {message}")
+  }
+}
+
+fn run_check(options: CheckOptions) {
+  codec = read_codec(options.dictionary)
+  known = codec.dictionary
+  var week: Week? = none
+  if options.sequences is some(sequences_file) and options.activities is some(activities_file) {
+    week = read_week(known, sequences_file, activities_file)
+  }
+
+  var loads = options.loads.map(file => read_load(codec, file))
+  loads.sort_by(load => load.label.number)
+
+  // The timeline comes before the verdict, since it shows how a bad load goes wrong.
+  for load in loads { Console.print(report.timeline(known, load)) }
+  {
+    checker.check_loads(known, loads)
+    if week is some(requested) {
+      checker.check_request(known, checker.expand(loads), requested.schedule.timeline())
+    }
+  } catch Flaw { message } {
+    fail Failure.refused(message)
+  }
+
+  Console.print(report.verdict(loads))
+  if week is not none {
+    Console.print("The commands and ticks are exactly those requested.")
+  }
+}
+
 fn report_error(exit_code: u8, message: Str) -> u8 {
   io.report(exit_code, "satload: {system.unquoted_line(message)}")
 }
@@ -102,6 +152,7 @@ fn main() -> u8 {
   {
     match options.command {
       :build(build) => run_build(build)
+      :check(check) => run_check(check)
     }
   } catch failure {
     return match failure {

@@ -79,3 +79,70 @@ test "whatever fails, there are all of the loads or none" with scenarios {
 test "two builds at once don't mix their loads" with scenarios {
   with_tool(() => check_concurrent(build, build.replace("week", "short"), busy: ["busy"]))
 }
+
+const check_both = "check dictionary loads/load-002.bin loads/load-001.bin"
+const against_week = " --sequences sequences --activities week"
+
+test "the check prints the timeline and the states" with scenarios {
+  with_tool(() => {
+    expect run_command(build.replace("week", "short")).exit_code == 0
+    expect run_command("check dictionary loads/load-001.bin") == CommandResult {
+      stdout: """
+        load 1 of 1
+          7  CAMERA power=on   -> camera=on
+          9  CAMERA power=off  -> camera=off
+          ends safe: camera=off shutter=closed pointing=sun radio=off heater=off
+
+        Passed: 1 of 1 load checked, each within the limits and ending safe.
+
+        """,
+    }
+  })
+}
+
+test "the check compares loads, in any order, with the activities" with scenarios {
+  with_tool(() => {
+    expect run_command(build).exit_code == 0
+    whole = run_command(check_both + against_week)
+    expect whole.exit_code == 0 and whole.stdout.ends_with("exactly those requested.\n")
+
+    first = "check dictionary loads/load-001.bin"
+    expect run_command(first).stdout.contains("Passed: 1 of 2 loads checked")
+    partial = run_command(first + against_week)
+    expect CommandResult { ..partial, stdout: "" } == refused(
+      "the loads run nothing more where the activities ask for HEATER level=high at tick 90000"
+    )
+
+    expect run_command(check_both + " --activities week").exit_code == 2
+    expect run_command("check dictionary").exit_code == 2
+  })
+}
+
+test "an unsafe load's timeline is shown, and it fails" with scenarios {
+  with_tool(() => {
+    expect run_command(build).exit_code == 0
+    write_file("dictionary", samples.dictionary_text.replace("high safe=off", "high safe=low"))
+    checked = run_command(check_both)
+    expect checked.stdout.contains("ends UNSAFE") and not checked.stdout.contains("Passed")
+    expect CommandResult { ..checked, stdout: "" } == refused(
+      "load 1: HEATER at tick 3800 leaves heater=off, and nothing restores the safe heater=low"
+    )
+  })
+}
+
+test "the check refuses a damaged load, and one from another build" with scenarios {
+  with_tool(() => {
+    expect run_command(build).exit_code == 0
+    write_file("week", samples.week_text.replace("ms=40", "ms=41"))
+    expect run_command(build + "2").exit_code == 0
+    mixed = run_command("check dictionary loads/load-001.bin loads2/load-002.bin")
+    expect CommandResult { ..mixed, stdout: "" }
+      == refused("load 2: it's from a different build than load 1")
+
+    whole = read_file_bytes("loads/load-001.bin") else panic("it was built")
+    write_file("cut", whole[..50])
+    expect run_command("check dictionary cut")
+      == refused("cut: it's damaged: the checksum is wrong")
+    expect run_command("check dictionary week") == refused("week: it isn't a load")
+  })
+}

@@ -1,6 +1,7 @@
 // What the commands print.
 import unicode
-import ./dictionary { Room }
+import ./dictionary { Dictionary, Room }
+import ./equipment { Equipment }
 import ./load_file { Load }
 
 // Lists the ticks that each load covers, and how much of the satellite's room it takes.
@@ -19,4 +20,35 @@ pub fn summary(limits: Room, loads: [Load]) -> Text {
   }
 
   unicode.format_table(rows, [:left, :right, :right, :right, :right, :right])
+}
+
+// Lists a load's commands, each with the states that it changes, and then the states at its end.
+pub fn timeline(dictionary: Dictionary, load: Load) -> Text {
+  events = load.schedule.timeline()
+  var equipment = Equipment(dictionary), rows = List<List<Text>>()
+  for at, event in events {
+    invariant equipment.is_after(dictionary, events[..at])
+
+    before = copy equipment.values
+    equipment.run(dictionary, events, at)
+    var changes = List<Text>()
+    for state, value in equipment.values {
+      if value != before[state] { changes.push(dictionary.states[state].show(value)) }
+    }
+
+    var row: List<Text> = ["  {event.tick}", event.show(dictionary)]
+    if not changes.is_empty() { row.push("-> {changes.join(" ")}") }
+    rows.push(row)
+  }
+
+  var text = "load {load.label.number} of {load.label.count}\n"
+  text.add(unicode.format_table(rows, [:right]))
+  text.add("  ends {if equipment.first_unsafe(dictionary) is none { "safe" } else { "UNSAFE" }}:")
+  for state, value in equipment.values { text.add(" {dictionary.states[state].show(value)}") }
+  text + "\n"
+}
+
+pub fn verdict(loads: [Load]) -> Text {
+  count = Int(loads[0].label.count)
+  "Passed: {loads.size} of {count.with_noun("load", "loads")} checked, each within the limits and ending safe."
 }

@@ -23,6 +23,10 @@ cp "$(dirname "$0")"/../example/*.txt .
 expect_exit 0 "$PROGRAM" build dictionary.txt sequences.txt week.txt --out loads
 [ "$(ls -A loads | tr '\n' ' ')" = 'load-001.bin load-002.bin ' ]
 
+expect_exit 0 "$PROGRAM" check dictionary.txt loads/* --sequences sequences.txt --activities week.txt
+expect_text out '90662  EXPOSE ms=5000 filter=blue'
+expect_text out 'Passed: 2 of 2 loads'
+
 # An empty folder will do, and the same inputs give the same bytes.
 mkdir again
 expect_exit 0 "$PROGRAM" build dictionary.txt sequences.txt week.txt --out again/
