@@ -49,6 +49,6 @@ pub fn timeline(dictionary: Dictionary, load: Load) -> Text {
 }
 
 pub fn verdict(loads: [Load]) -> Text {
-  count = Int(loads[0].label.count)
-  "Passed: {loads.size} of {count.with_noun("load", "loads")} checked, each within the limits and ending safe."
+  total = Int(loads[0].label.count).with_noun("load", "loads")
+  "Passed: {loads.size.with_commas()} of {total} checked, each within the limits and ending safe."
 }
