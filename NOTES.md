@@ -14,3 +14,15 @@
 5. No activity is cut in two, and each load has finished before the next one starts.
 6. The check never passes a load that's damaged, unsafe, too large or made for other commands.
 7. A build gives me all of its loads or none, and never mixes them with older ones.
+
+## Other rules
+- A load may end only where every earlier activity has finished, the equipment is safe, and the next activity is at a later tick. An activity lasts from its call's tick to its last step.
+- If the activities between two such places don't fit in one load, the build stops. It never adds commands to make things safe, and never unrolls a sequence to save a slot.
+- The build also stops if the week ends unsafe, if a command's `needs` isn't met, or if there are no activities.
+- Only the first mistake is reported. A mistake in a sequence counts even if nothing calls it.
+- A sequence can't call another, its steps are listed in order of time, and it has to use each of its parameters.
+- A parameter that fills several arguments has to suit them all. If they have choices, they need the same list.
+- An activity that's listed twice runs twice.
+- Arguments are signed 64-bit numbers, ticks run from 0 to 2^63 - 1, and opcodes have 16 bits. Ticks are decimal, and other numbers may also be written as 0x1F.
+- The same inputs always give the same bytes.
+- The folder that holds `--out` has to exist.
