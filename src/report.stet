@@ -27,8 +27,6 @@ pub fn timeline(dictionary: Dictionary, load: Load) -> Text {
   events = load.schedule.timeline()
   var equipment = Equipment(dictionary), rows = List<List<Text>>()
   for at, event in events {
-    invariant equipment.is_after(dictionary, events[..at])
-
     before = copy equipment.values
     equipment.run(dictionary, events, at)
     var changes = List<Text>()

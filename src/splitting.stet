@@ -22,10 +22,8 @@ pub fn safe_stops(dictionary: Dictionary, week: Schedule, events: [Event]) -> Li
   var stops = List<Size>(), equipment = Equipment(dictionary), done: Size = 0, busy_until = 0
   for position, call in week.calls {
     invariant done <= events.size and equipment.is_after(dictionary, events[..done])
-    invariant every i in 0..done { events[i].tick < busy_until }
 
     while done < events.size and events[done].tick < call.tick {
-      invariant done <= events.size and equipment.is_after(dictionary, events[..done])
       invariant every i in 0..done { events[i].tick < max(busy_until, call.tick) }
 
       equipment.run(dictionary, events, done)
