@@ -107,6 +107,8 @@ fn Reader.number(edit self) -> Int {
 }
 
 fn Reader.value(edit self, argument: Argument) -> Int {
+  claim if succeeds { argument.bounds.low <= result <= argument.bounds.high }
+
   var packed: u64 = 0
   for _ in 0..argument.bounds.width() { packed = 2 * packed + u64(@packed.unsigned(1)) }
   argument.bounds.unpack(packed)
