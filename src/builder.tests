@@ -20,62 +20,151 @@ test "a stretch that's too long for one load is refused, and not split" {
 }
 
 // The rest compares the builder with a slow model of a small mission, written from SPEC.md and
-// FORMAT.md.
+// FORMAT.md. Its states, arguments and parameters come in pairs that allow the same words, listed
+// in different orders, so that mixing two up gives a wrong answer and not just a refusal.
 const commands = """
   state lamp off on safe=off
+  state fan on off safe=off
   command LAMP 1
     arg power off on
     sets lamp=$power
   command MARK 2
     arg n 0..255
+    arg m -4..11
+  command POWER 5
+    arg fan off on
+    arg lamp off on
+    sets lamp=$lamp
+    sets fan=$fan
+  command SNAP 4
+    needs fan=off
+    needs lamp=on
+  command REST 3
+    needs lamp=off
+    sets fan=off
   """
 
 const library = """
   sequence FLASH n
     +0 LAMP power=on
-    +20 MARK n=$n
+    +20 MARK n=$n m=-4
     +20 LAMP power=off
-  sequence ECHO n
-    +20 MARK n=$n
-    +60 MARK n=$n
+  sequence ECHO m n
+    +20 MARK m=$m n=$n
+    +60 MARK n=$n m=$m
+  sequence SWAP a b
+    +0 MARK n=$b m=$a
+    +0 MARK n=$a m=$b
+  sequence CYCLE lamp fan
+    +0 POWER lamp=$lamp fan=$fan
+    +20 LAMP power=off
+    +20 REST
   """
 
-table Kind | words: Str       | bits: Int | table_bytes: Int | table_bits: Int {
-  on       | "LAMP power=on"  | 1         | 0                | 0
-  off      | "LAMP power=off" | 1         | 0                | 0
-  mark     | "MARK n=?"       | 8         | 0                | 0
-  flash    | "FLASH n=?"      | 8         | 10               | 2
-  echo     | "ECHO n=?"       | 8         | 7                | 0
+// `bits` is what a call's values take. The last two columns are a sequence's entry in the table.
+table Kind | bits: Int | table_bytes: Int | table_bits: Int {
+  lamp     | 1         | 0                | 0
+  mark     | 12        | 0                | 0
+  power    | 2         | 0                | 0
+  snap     | 0         | 0                | 0
+  rest     | 0         | 0                | 0
+  flash    | 8         | 11               | 6
+  echo     | 12        | 9                | 0
+  swap     | 8         | 9                | 0
+  cycle    | 2         | 10               | 1
 }
 
 // Activities start on multiples of 20 ticks, so that they often tie and overlap.
 type Beat = Int where 0 <= it <= 20
-type Activity { beat: Beat, kind: Kind, n: u8 }
-type Run { tick: Int, command: Int, value: Int }
+type Signed = Int where -4 <= it <= 11
+type Overlap = Int where 0 <= it <= 11
+type Power = off | on
+
+// Each kind uses only some of the values.
+type Activity {
+  beat: Beat,
+  kind: Kind,
+  n: u8,
+  m: Signed,
+  a: Overlap,
+  b: Overlap,
+  lamp: Power,
+  fan: Power,
+}
+
+type Order = lamp(Power) | mark(n: Int, m: Int) | power(lamp: Power, fan: Power) | snap | rest
+type Run { tick: Int, order: Order }
 
 fn Activity.tick(self) -> Int { 20 * @beat }
 
+fn Activity.line(self) -> Text {
+  "{@tick()} " + match @kind {
+    :lamp => "LAMP power={@lamp.name}"
+    :mark => "MARK m={@m} n={@n}"
+    :power => "POWER lamp={@lamp.name} fan={@fan.name}"
+    :snap => "SNAP"
+    :rest => "REST"
+    :flash => "FLASH n={@n}"
+    :echo => "ECHO m={@m} n={@n}"
+    :swap => "SWAP a={@a} b={@b}"
+    :cycle => "CYCLE fan={@fan.name} lamp={@lamp.name}"
+  }
+}
+
 fn Activity.runs(self) -> List<Run> {
-  n = Int(@n)
-  steps: List<(Int, Int, Int)> = match @kind {
-    :on => [(0, 0, 1)]
-    :off => [(0, 0, 0)]
-    :mark => [(0, 1, n)]
-    :flash => [(0, 0, 1), (20, 1, n), (20, 0, 0)]
-    :echo => [(20, 1, n), (60, 1, n)]
+  steps: List<(Int, Order)> = match @kind {
+    :lamp => [(0, :lamp(@lamp))]
+    :mark => [(0, :mark(@n, @m))]
+    :power => [(0, :power(@lamp, @fan))]
+    :snap => [(0, :snap)]
+    :rest => [(0, :rest)]
+    :flash => [(0, :lamp(:on)), (20, :mark(@n, -4)), (20, :lamp(:off))]
+    :echo => [(20, :mark(@n, @m)), (60, :mark(@n, @m))]
+    :swap => [(0, :mark(@b, @a)), (0, :mark(@a, @b))]
+    :cycle => [(0, :power(@lamp, @fan)), (20, :lamp(:off)), (20, :rest)]
   }
 
-  steps.map(((offset, command, value)) => Run { tick: @tick() + offset, command, value })
+  steps.map(((offset, order)) => Run { tick: @tick() + offset, order })
+}
+
+fn Run.line(self) -> Text {
+  "{@tick} " + match @order {
+    :lamp(power) => "LAMP power={power.name}"
+    :mark(n, m) => "MARK n={n} m={m}"
+    :power(lamp, fan) => "POWER fan={fan.name} lamp={lamp.name}"
+    :snap => "SNAP"
+    :rest => "REST"
+  }
 }
 
 fn model_runs(week: [Activity]) -> List<Run> {
   week.flat_map(activity => activity.runs()).sorted_by(run => run.tick)
 }
 
+table Refusal | phrase: Str {
+  unmet_need  | ", but "
+  left_unsafe | "nothing restores the safe"
+  too_large   | "there's no safe place to stop"
+}
+
+fn model_hazard(week: [Activity]) -> Refusal? {
+  var lamp = Power.off, fan = Power.off
+  for run in model_runs(week) {
+    match run.order {
+      :lamp(power) => lamp = power
+      :mark(_, _) => {}
+      :power(new_lamp, new_fan) => (lamp, fan) = (new_lamp, new_fan)
+      :snap => if lamp == :off or fan == :on { return :unmet_need }
+      :rest => if lamp == :on { return :unmet_need } else { fan = :off }
+    }
+  }
+
+  if lamp == :on or fan == :on { :left_unsafe } else { none }
+}
+
 fn model_may_stop(week: [Activity], at: Int) -> Bool {
-  runs = model_runs(week[..at])
-  is_lamp_on = runs.last_where(run => run.command == 0)?.value == 1
-  not is_lamp_on and (at == week.size or runs.all(run => run.tick < week[at].tick()))
+  model_hazard(week[..at]) is none
+    and (at == week.size or model_runs(week[..at]).all(run => run.tick < week[at].tick()))
 }
 
 fn model_fits(load: [Activity], limits: Room) -> Bool {
@@ -107,44 +196,47 @@ fn model_fewest_loads(week: [Activity], limits: Room) -> Int? {
   fewest[week.size]
 }
 
-// Returns how many loads the week took, or none if it was refused.
-fn compare_with_model(listed: [Activity], limits: Room) -> Int? {
-  codec = Codec(
-    dictionary.parse(
-      "limit sequence_slots {limits.sequence_slots}\nlimit call_slots {limits.call_slots}\n"
-        + "limit bytes {limits.bytes}\n{commands}"
-    )
+fn mission(listed: [Activity], limits: Room) -> (Codec, Week) {
+  known = dictionary.parse(
+    "limit sequence_slots {limits.sequence_slots}\nlimit call_slots {limits.call_slots}\n"
+      + "limit bytes {limits.bytes}\n{commands}"
   )
 
-  lines = listed.map(each => "{each.tick()} {each.kind.words.replace("?", "{each.n}")}")
-  known = codec.dictionary
-  week = activities.parse(lines.join("\n"), known, sequences.parse(library, known))
+  text = listed.map(activity => activity.line()).join("\n")
+  week = activities.parse(text, known, sequences.parse(library, known))
+  (Codec(known), week)
+}
+
+type Outcome = one_load | several_loads | refused(Refusal)
+
+fn expect_refusal(codec: Codec, week: Week, refusal: Refusal) -> Outcome {
+  expect build(codec, week) fails Mistake { message, .. } and message.contains(refusal.phrase)
+  :refused(refusal)
+}
+
+fn compare_with_model(listed: [Activity], limits: Room) -> Outcome {
+  (codec, week) = mission(listed, limits)
   in_order = listed.sorted_by(activity => activity.beat)
-  count = model_fewest_loads(in_order, limits) else {
-    expect build(codec, week) fails Mistake { .. }
-    return none
-  }
+  if model_hazard(in_order) is some(hazard) { return expect_refusal(codec, week, hazard) }
+  count = model_fewest_loads(in_order, limits) else return expect_refusal(codec, week, :too_large)
 
   files = build(codec, week).files
   expect files.size == count
-  var start = 0, runs = List<Run>()
+  var start = 0, lines = List<Text>()
   for file in files {
     load = codec.decode(file).schedule
     end = start + load.calls.size
     expect model_may_stop(in_order, end) and model_fits(in_order[start..end], limits)
-    for event in load.timeline() {
-      runs.push(Run { tick: event.tick, command: event.command, value: event.values[0] })
-    }
-
+    for event in load.timeline() { lines.push("{event.tick} {event.show(codec.dictionary)}") }
     start = end
   }
 
-  expect runs == model_runs(in_order)
-  count
+  expect lines == model_runs(in_order).map(run => run.line())
+  if count == 1 { :one_load } else { :several_loads }
 }
 
 type Few = Int where 0 <= it <= 8
-type Spare = Int where 0 <= it <= 50
+type Spare = Int where 0 <= it <= 70
 
 test "agrees with the model on generated weeks" (
   first: Activity,
@@ -156,22 +248,35 @@ test "agrees with the model on generated weeks" (
   _ = compare_with_model([first] + others, limits)
 }
 
-// Generated weeks are often refused, so this makes sure that many are split.
-test "agrees with the model on weeks that take several loads" {
-  var rng = random.new(1), split_weeks = 0
-  for _ in 0..1000 {
-    week = List.filled_by(10, _ => {
-      Activity { beat: rng.below(21), kind: Kind.all[rng.below(5)], n: u8(rng.below(256)) }
-    })
+fn random_activity(edit rng: random.Rng) -> Activity {
+  Activity {
+    beat: rng.below(21),
+    kind: Kind.all[rng.below(Kind.all.size)],
+    n: u8(rng.below(256)),
+    m: rng.below(16) - 4,
+    a: rng.below(12),
+    b: rng.below(12),
+    lamp: Power.all[rng.below(2)],
+    fan: Power.all[rng.below(2)],
+  }
+}
 
+// Generated weeks are often refused, so this makes sure that many end in each way.
+test "agrees with the model on weeks that take several loads, and on each kind of refusal" {
+  var rng = random.new(1), outcomes = List<Outcome>()
+  for _ in 0..2000 {
+    week = List.filled_by(10, _ => random_activity(edit rng))
     limits = Room {
-      sequence_slots: 1 + rng.below(2),
+      sequence_slots: 1 + rng.below(4),
       call_slots: 3 + rng.below(6),
-      bytes: 45 + rng.below(35),
+      bytes: 45 + rng.below(50),
     }
 
-    if compare_with_model(week, limits) is some(count) and count > 1 { split_weeks += 1 }
+    outcomes.push(compare_with_model(week, limits))
   }
 
-  expect split_weeks >= 150
+  expect outcomes.count(outcome => outcome == :several_loads) >= 150
+  for refusal in Refusal.all {
+    expect outcomes.count(outcome => outcome == :refused(refusal)) >= 100
+  }
 }
