@@ -280,3 +280,29 @@ test "agrees with the model on weeks that take several loads, and on each kind o
     expect outcomes.count(outcome => outcome == :refused(refusal)) >= 100
   }
 }
+
+// The splitter never offers the checker a bad load, so this test cuts the week itself.
+test "wherever a week is cut, its loads pass the check only if the model says that they may" {
+  limits = Room { sequence_slots: 2, call_slots: 4, bytes: 58 }
+  var rng = random.new(2), passed = 0
+  for _ in 0..400 {
+    in_order = List.filled_by(6, _ => random_activity(edit rng)).sorted_by(each => each.beat)
+    (codec, week) = mission(in_order, limits)
+    for cut in 1..6 {
+      files = encode(codec, [week.schedule.portion(0, cut), week.schedule.portion(cut, 6)])
+      loads = files.map(file => codec.decode(file))
+      may_pass = model_may_stop(in_order, cut)
+        and model_hazard(in_order) is none
+        and model_fits(in_order[..cut], limits)
+        and model_fits(in_order[cut..], limits)
+      if may_pass {
+        expect check_loads(codec.dictionary, loads) succeeds
+        passed += 1
+      } else {
+        expect check_loads(codec.dictionary, loads) fails Flaw { .. }
+      }
+    }
+  }
+
+  expect 100 <= passed <= 1000
+}
