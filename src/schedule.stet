@@ -10,8 +10,9 @@ pub data Call { tick: Ticks, target: Target, values: List<Int> }
 // The calls are in order of their ticks.
 pub data Schedule { sequences: List<Sequence>, calls: List<Call> } where calls.size > 0
 
-// A command that the satellite runs. `call` is the position of the call that it comes from.
-pub data Event { tick: Ticks, command: Size, values: List<Int>, call: Size }
+// A command that the satellite runs. `call` and `step` are the positions that it comes from, where
+// a call of a single command has one step.
+pub data Event { tick: Ticks, command: Size, values: List<Int>, call: Size, step: Size }
 
 pub fn Target.parameters(self, dictionary: Dictionary, sequences: [Sequence]) -> [Argument] {
   match self {
@@ -68,35 +69,129 @@ pub spec fn in_tick_order(events: [Event]) -> Bool {
   }
 }
 
+pub spec fn Schedule.step_count(self, call: Call) -> Int {
+  match call.target {
+    :command(_) => 1
+    :sequence(slot) => @sequences.get(slot)?.steps.size else 0
+  }
+}
+
+pub spec fn Event.is_step(self, call: Call, step: Step) -> Bool {
+  @tick == call.tick + step.offset
+    and @command == step.command
+    and @values.size == step.operands.size
+    and every i in 0..@values.size {
+      match step.operands[i] {
+        :constant(value) => @values[i] == value
+        :parameter(parameter) => call.values.get(parameter) == @values[i]
+      }
+    }
+}
+
+// The event has the tick, the command and the values of the step that it says it comes from.
+pub spec fn Schedule.asks_for(self, event: Event) -> Bool {
+  call = @calls.get(event.call) else return false
+  match call.target {
+    :command(command) => {
+      event.step == 0
+        and event.tick == call.tick
+        and event.command == command
+        and event.values == call.values
+    }
+    :sequence(slot) => {
+      @sequences.get(slot) is some(sequence)
+        and sequence.steps.get(event.step) is some(step)
+        and event.is_step(call, step)
+    }
+  }
+}
+
+pub spec fn has_step(events: [Event], call: Int, step: Int) -> Bool {
+  any event in events { event.call == call and event.step == step }
+}
+
+pub spec fn Event.is_listed_before(self, other: Event) -> Bool {
+  @call < other.call or (@call == other.call and @step < other.step)
+}
+
 // Returns every command in the order that it runs. At one tick, earlier calls go first.
 pub fn Schedule.timeline(self) -> List<Event> {
   claim every i in 0..result.size {
     every j in 0..i { result[j].tick <= result[i].tick }
   }
 
-  var events = List<Event>()
-  for position, call in @calls {
-    match call.target {
-      :command(command) => {
-        events.push(Event { tick: call.tick, command, values: call.values, call: position })
-      }
-      :sequence(sequence) => for step in @sequences[sequence].steps {
-        events.push(step_event(step, call, position))
-      }
+  // Nothing is added, moved or given another value.
+  claim every event in result { @asks_for(event) }
+
+  // No step is lost.
+  claim every position in 0..@calls.size {
+    every step in 0..@step_count(@calls[position]) { has_step(result, position, step) }
+  }
+
+  // Steps that share a tick run in the order that they're listed, so none runs twice.
+  claim every i in 0..result.size {
+    every j in 0..i {
+      result[j].tick != result[i].tick or result[j].is_listed_before(result[i])
     }
   }
 
+  var events = @events_by_call()
   events.sort_by_int(event => event.tick)
   events
 }
 
-fn step_event(step: Step, call: Call, position: Size) -> Event {
+fn Schedule.events_by_call(self) -> List<Event> {
+  claim @lists_up_to(result, @calls.size, 0)
+
+  var events = List<Event>()
+  for position, call in @calls {
+    invariant @lists_up_to(events, position, 0)
+
+    match call.target {
+      :command(command) => {
+        values = call.values
+        events.push(Event { tick: call.tick, command, values, call: position, step: 0 })
+      }
+      :sequence(sequence) => for index, step in @sequences[sequence].steps {
+        invariant @lists_up_to(events, position, index)
+
+        events.push(step_event(step, call, position, index))
+      }
+    }
+  }
+
+  events
+}
+
+// The events are all of the steps before this step of this call, in the order that they're listed.
+spec fn Schedule.lists_up_to(self, events: [Event], call: Int, step: Int) -> Bool {
+  every event in events {
+    @asks_for(event) and (event.call < call or (event.call == call and event.step < step))
+  }
+    and every i in 0..events.size {
+      every j in 0..i { events[j].is_listed_before(events[i]) }
+    }
+    and every done in 0..min(call, @calls.size) {
+      every index in 0..@step_count(@calls[done]) { has_step(events, done, index) }
+    }
+    and every index in 0..step { has_step(events, call, index) }
+}
+
+fn step_event(step: Step, call: Call, position: Size, index: Size) -> Event {
+  claim result.is_step(call, step) and result.call == position and result.step == index
+
   values = step.operands.map(operand => match operand {
     :constant(value) => value
     :parameter(parameter) => call.values[parameter]
   })
 
-  Event { tick: call.tick + step.offset, command: step.command, values, call: position }
+  Event {
+    tick: call.tick + step.offset,
+    command: step.command,
+    values,
+    call: position,
+    step: index,
+  }
 }
 
 // Returns the command as operators write it, without its tick.
