@@ -20,7 +20,7 @@ pub fn parse(text: Str, dictionary: Dictionary, take library: List<Sequence>) ->
 
   listed.sort_by_int(((call, _)) => call.tick)
   Week {
-    schedule: Schedule { sequences: library, calls: listed.map(((call, _)) => call) },
+    schedule: Schedule(library, listed.map(((call, _)) => call)),
     lines: listed.map(((_, line)) => line),
   }
 }

@@ -7,8 +7,17 @@ import ./sequences { Sequence, Step, Ticks }
 pub type Target = command(Size) | sequence(Size)
 pub data Call { tick: Ticks, target: Target, values: List<Int> }
 
-// The calls are in order of their ticks.
-pub data Schedule { sequences: List<Sequence>, calls: List<Call> } where calls.size > 0
+pub type Schedule { pub readonly sequences: List<Sequence>, pub readonly calls: List<Call> }
+  where calls.size > 0
+  claim in_start_order(@calls)
+
+pub spec fn in_start_order(calls: [Call]) -> Bool { calls.sorted((a, b) => a.tick < b.tick) }
+
+pub fn Schedule.new(take sequences: List<Sequence>, take calls: List<Call>) -> Schedule {
+  proved require calls.size > 0, in_start_order(calls)
+
+  Schedule { sequences, calls }
+}
 
 // A command that the satellite runs. `call` and `step` are the positions that it comes from, where
 // a call of a single command has one step.
@@ -60,7 +69,7 @@ pub fn Schedule.portion(self, start: Size, end: Size) -> Schedule {
     }
   }
 
-  Schedule { sequences: used.map(sequence => @sequences[sequence]), calls }
+  Schedule(used.map(sequence => @sequences[sequence]), calls)
 }
 
 pub spec fn in_tick_order(events: [Event]) -> Bool {

@@ -8,10 +8,31 @@ pub type Ticks = Int where it >= 0
 pub type Operand = constant(Int) | parameter(Size)
 pub data Step { offset: Ticks, command: Size, operands: List<Operand> }
 
-// The steps are in order of their offsets, and the parameters in order of their first use.
-pub data Sequence { name: Text, parameters: List<Argument>, steps: List<Step> } where steps.size > 0
+// The parameters are in order of their first use.
+pub type Sequence {
+  pub readonly name: Text,
+  pub readonly parameters: List<Argument>,
+  pub readonly steps: List<Step>,
+} where steps.size > 0
+  claim in_offset_order(@steps)
 
-pub fn Sequence.duration(self) -> Ticks { @steps[@steps.size - 1].offset }
+pub spec fn in_offset_order(steps: [Step]) -> Bool { steps.sorted((a, b) => a.offset < b.offset) }
+
+pub fn Sequence.new(
+  name: Str,
+  take parameters: List<Argument>,
+  take steps: List<Step>,
+) -> Sequence {
+  proved require steps.size > 0, in_offset_order(steps)
+
+  Sequence { name, parameters, steps }
+}
+
+pub fn Sequence.duration(self) -> Ticks {
+  claim every step in @steps { step.offset <= result }
+
+  @steps[@steps.size - 1].offset
+}
 
 // Records that the named parameter fills `argument`, and returns the parameter's position. A
 // parameter allows only the values that suit all of its uses, so this is none if no value would.
@@ -73,7 +94,7 @@ fn parse_sequence(heading: Line, lines: [Line], dictionary: Dictionary) -> Seque
     }
   }
 
-  Sequence { name, parameters, steps }
+  Sequence(name, parameters, steps)
 }
 
 pub fn parse_ticks(word: Str) -> Ticks? { Ticks.of(try word.parse_digits(10)) }

@@ -49,7 +49,7 @@ fn Reader.schedule(edit self) -> Schedule {
     fail flaw("it has data that nothing uses")
   }
 
-  Schedule { sequences: slots, calls }
+  Schedule(slots, calls)
 }
 
 fn Reader.sequence(edit self, name: Str) -> Sequence {
@@ -67,7 +67,7 @@ fn Reader.sequence(edit self, name: Str) -> Sequence {
   }
 
   if steps.is_empty() { fail flaw("the sequence in {name} has no steps") }
-  Sequence { name, parameters, steps }
+  Sequence(name, parameters, steps)
 }
 
 fn Reader.operand(edit self, argument: Argument, edit parameters: List<Argument>) -> Operand {
