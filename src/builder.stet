@@ -1,7 +1,7 @@
 // Turns the week into load files. The splitter proposes them, and the checker decides.
 import crc
 import ./activities { Week }
-import ./checker { check_loads, expand, same_commands }
+import ./checker { check_loads, expand, runs_before, same_commands }
 import ./dictionary { Dictionary }
 import ./equipment { Hazard, ends_safe }
 import ./load_file { Codec, Flaw, Label, Load }
@@ -27,6 +27,15 @@ pub fn build(codec: Codec, week: Week) -> Build {
   claim if succeeds {
     every load in result.loads {
       if load.schedule.timeline() returns events { ends_safe(codec.dictionary, events) }
+    }
+  }
+
+  // Every command of a load runs before every command of a later one.
+  claim if succeeds {
+    every j in 0..result.loads.size {
+      every i in 0..j {
+        runs_before(result.loads[i].schedule, result.loads[j].schedule)
+      }
     }
   }
 

@@ -2,7 +2,7 @@
 import ./dictionary { Dictionary, Room }
 import ./equipment { Hazard, ends_safe, meets_needs }
 import ./load_file { Flaw, Load }
-import ./schedule { Event }
+import ./schedule { Event, Schedule }
 
 // Checks one load by itself, since the one after it may never arrive.
 pub fn check_load(dictionary: Dictionary, load: Load) {
@@ -22,6 +22,14 @@ pub fn check_load(dictionary: Dictionary, load: Load) {
   }
 }
 
+pub spec fn runs_before(earlier: Schedule, later: Schedule) -> Bool {
+  every a: Event {
+    every b: Event {
+      if earlier.asks_for(a) and later.asks_for(b) { a.tick < b.tick }
+    }
+  }
+}
+
 // Checks that `next` is the load that comes after `load`.
 pub fn check_handover(load: Load, next: Load) {
   claim succeeds
@@ -29,6 +37,8 @@ pub fn check_handover(load: Load, next: Load) {
       and next.label.count == load.label.count
       and next.label.number == load.label.number + 1
       and load.schedule.last_tick() < next.schedule.first_tick())
+
+  claim if succeeds { runs_before(load.schedule, next.schedule) }
 
   number = Int(load.label.number)
   if next.label.build != load.label.build or next.label.count != load.label.count {
@@ -62,8 +72,29 @@ pub fn check_loads(dictionary: Dictionary, loads: [Load]) {
     every i in 1..loads.size { check_handover(loads[i - 1], loads[i]) succeeds }
   }
 
+  // Nothing else is a reason to refuse them.
+  claim if every load in loads { check_load(dictionary, load) succeeds }
+      and every i in 1..loads.size { check_handover(loads[i - 1], loads[i]) succeeds } {
+    succeeds
+  }
+
+  // No two loads are ever running at once, whether or not they're neighbors.
+  claim if succeeds {
+    every j in 0..loads.size {
+      every i in 0..j { runs_before(loads[i].schedule, loads[j].schedule) }
+    }
+  }
+
   for load in loads { check_load(dictionary, load) }
-  for i in 1..loads.size { check_handover(loads[i - 1], loads[i]) }
+  for i in 1..loads.size {
+    invariant every j in 0..min(i, loads.size) {
+      every k in 0..j {
+        loads[k].schedule.ends_before(loads[j].schedule.first_tick())
+      }
+    }
+
+    check_handover(loads[i - 1], loads[i])
+  }
 }
 
 fn flaw(load: Load, message: Str) -> Flaw {

@@ -40,9 +40,21 @@ pub fn Target.duration(self, sequences: [Sequence]) -> Ticks {
 // The tick of the call's last command.
 pub fn Call.last_tick(self, sequences: [Sequence]) -> Ticks { @tick + @target.duration(sequences) }
 
-pub fn Schedule.first_tick(self) -> Ticks { @calls[0].tick }
+// The tick of the earliest call. Its first command may come later.
+pub fn Schedule.first_tick(self) -> Ticks {
+  claim every call in @calls { result <= call.tick }
+  claim any call in @calls { result == call.tick }
+
+  @calls[0].tick
+}
 
 pub fn Schedule.last_tick(self) -> Ticks {
+  claim @first_tick() <= result
+  claim @ends_before(result + 1)
+  claim if @timeline() returns events {
+    any event in events { event.tick == result }
+  }
+
   @calls.map(call => call.last_tick(@sequences)).max() else panic("a schedule has a call")
 }
 
@@ -112,6 +124,12 @@ pub spec fn Schedule.asks_for(self, event: Event) -> Bool {
         and sequence.steps.get(event.step) is some(step)
         and event.is_step(call, step)
     }
+  }
+}
+
+pub spec fn Schedule.ends_before(self, tick: Int) -> Bool {
+  every event: Event {
+    if @asks_for(event) { event.tick < tick }
   }
 }
 
