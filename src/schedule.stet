@@ -63,25 +63,70 @@ pub fn Schedule.room(self, bytes: Int) -> Room {
   Room { sequence_slots: @sequences.size, call_slots: @calls.size, bytes }
 }
 
+// The two run the same command or sequence, though their tables may have it in different slots.
+spec fn Schedule.has_same_target(self, target: Target, whole: Schedule, original: Target) -> Bool {
+  if target is :sequence(slot) and original is :sequence(from) {
+    slot < @sequences.size
+      and from < whole.sequences.size
+      and @sequences[slot] == whole.sequences[from]
+  } else {
+    target == original
+  }
+}
+
+// This schedule's calls are those that `whole` has from `start` on, for as far as it goes.
+pub spec fn Schedule.is_portion(self, whole: Schedule, start: Int) -> Bool {
+  every at, call in @calls {
+    whole.calls.get(start + at) is some(original)
+      and call.tick == original.tick
+      and call.values == original.values
+      and @has_same_target(call.target, whole, original.target)
+  }
+}
+
 // Returns the calls in `start..end`, with a table of just the sequences that they use. The table
 // keeps its order, so that leaving out a call can never make a load larger.
 pub fn Schedule.portion(self, start: Size, end: Size) -> Schedule {
   require start < end <= @calls.size
+  claim result.calls.size == end - start and result.is_portion(self, start)
 
-  var calls = copy @calls[start..end], used = List<Size>()
+  used = used_slots(@calls[start..end])
+  var calls = copy @calls[start..end]
+  for edit call in calls {
+    if call.target is :sequence(sequence) { call.target = :sequence(position_in(used, sequence)) }
+  }
+
+  prove every at in 0..calls.size {
+    if @calls[start + at].target is :sequence(from) {
+      calls[at].target is :sequence(slot) and used.get(slot) == from
+    }
+  } by {
+    prove @calls[start..end][at] == @calls[start + at]
+  }
+
+  Schedule(used.map(sequence => @sequences[sequence]), calls)
+}
+
+fn used_slots(calls: [Call]) -> List<Size> {
+  claim result.sorted((a, b) => a < b)
+  claim every call in calls {
+    if call.target is :sequence(slot) { result.has(slot) }
+  }
+
+  var used = List<Size>()
   for call in calls {
-    if call.target is :sequence(sequence) { used.push(sequence) }
+    if call.target is :sequence(slot) { used.push(slot) }
   }
 
   used.sort()
   used.dedup()
-  for edit call in calls {
-    if call.target is :sequence(sequence) {
-      call.target = :sequence(used.partition_point(other => other < sequence))
-    }
-  }
+  used
+}
 
-  Schedule(used.map(sequence => @sequences[sequence]), calls)
+fn position_in(used: [Size], slot: Size) -> Size {
+  claim if used.sorted((a, b) => a < b) and used.has(slot) { used.get(result) == slot }
+
+  used.partition_point(other => other < slot)
 }
 
 pub spec fn in_tick_order(events: [Event]) -> Bool {

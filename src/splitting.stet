@@ -11,17 +11,27 @@ spec fn is_safe_before(dictionary: Dictionary, events: [Event], tick: Int) -> Bo
   ends_safe(dictionary, events[..events.count(event => event.tick < tick)])
 }
 
-// Returns the positions where a load may end: every earlier activity has finished before the next
-// one's tick, and the equipment is safe. `events` is the week's timeline.
+// The commands before the next activity's tick are exactly those of the earlier activities, and
+// they leave the equipment safe.
+spec fn is_safe_stop(dictionary: Dictionary, week: Schedule, events: [Event], stop: Int) -> Bool {
+  0 < stop < week.calls.size
+    and every event: Event {
+      if week.asks_for(event) { (event.tick < week.calls[stop].tick) == (event.call < stop) }
+    }
+    and is_safe_before(dictionary, events, week.calls[stop].tick)
+}
+
+// Returns the positions where a load may end. `events` is the week's timeline.
 pub fn safe_stops(dictionary: Dictionary, week: Schedule, events: [Event]) -> List<Size> {
   proved require in_tick_order(events)
-  claim every stop in result {
-    0 < stop < week.calls.size and is_safe_before(dictionary, events, week.calls[stop].tick)
-  }
+  claim every stop in result { is_safe_stop(dictionary, week, events, stop) }
 
   var stops = List<Size>(), equipment = Equipment(dictionary), done: Size = 0, busy_until = 0
   for position, call in week.calls {
     invariant done <= events.size and equipment.is_after(dictionary, events[..done])
+    invariant every event: Event {
+      if week.asks_for(event) and event.call < position { event.tick <= busy_until }
+    }
 
     while done < events.size and events[done].tick < call.tick {
       invariant every i in 0..done { events[i].tick < max(busy_until, call.tick) }
@@ -47,13 +57,33 @@ pub fn room_for(dictionary: Dictionary, week: Schedule, start: Size, end: Size) 
   load.room(load_file.frame_bytes + load_file.encode_body(dictionary, load).size)
 }
 
+spec fn call_count(loads: [Schedule]) -> Int { loads.sum(load => load.calls.size) }
+
 // Splits the week at safe stops. Each load goes as far as it can, which takes the fewest loads.
 pub fn split(dictionary: Dictionary, week: Schedule, events: [Event]) -> List<Schedule> {
   proved require in_tick_order(events)
 
+  // Each activity goes whole into one load, and they keep their order.
+  claim if succeeds {
+    call_count(result) == week.calls.size
+      and every i in 0..result.size { result[i].is_portion(week, call_count(result[..i])) }
+  }
+
+  claim if succeeds {
+    every i in 1..result.size {
+      is_safe_stop(dictionary, week, events, call_count(result[..i]))
+    }
+  }
+
   stops: List<Size> = [0] + safe_stops(dictionary, week, events) + [week.calls.size]
   var loads = List<Schedule>(), from = 0
   while from < stops.size - 1 {
+    invariant 0 <= from < stops.size and call_count(loads) == stops[from]
+    invariant every i in 0..loads.size { loads[i].is_portion(week, call_count(loads[..i])) }
+    invariant every i in 1..loads.size {
+      is_safe_stop(dictionary, week, events, call_count(loads[..i]))
+    }
+
     to = from + furthest_stop(dictionary, week, stops[from..])
     if to == from { fail NoSafeStop { start: stops[from], end: stops[from + 1] } }
     loads.push(week.portion(stops[from], stops[to]))
