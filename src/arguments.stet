@@ -43,6 +43,15 @@ pub proof fn packing_loses_nothing(bounds: Bounds, value: Int) {
   claim bounds.pack(value).bit_width() <= bounds.width()
 }
 
+pub spec fn Argument.allows(self, value: Int) -> Bool { @bounds.low <= value <= @bounds.high }
+
+// `other` allows every value that this does, and gives it the same meaning.
+pub spec fn Argument.is_within(self, other: Argument) -> Bool {
+  other.bounds.low <= @bounds.low
+    and @bounds.high <= other.bounds.high
+    and @choices == other.choices
+}
+
 // Returns none unless the word is a value that this argument allows.
 pub fn Argument.value_of(self, word: Str) -> Int? {
   claim if result is some(value) { @bounds.low <= value <= @bounds.high }
@@ -79,6 +88,8 @@ pub fn Argument.show(self, value: Int) -> Text {
 // Reads NAME=VALUE words, and returns the values in the order of `arguments`. Each has to be given
 // exactly once.
 pub fn in_order(line: Line, arguments: [Argument], words: [Text]) -> List<Text> {
+  claim if succeeds { result.size == arguments.size }
+
   var given = Map<Text, Text>()
   for word in words {
     (name, value) = line.assignment(word)

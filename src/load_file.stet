@@ -6,7 +6,7 @@ import cursor/bits
 import ./arguments { Argument }
 import ./dictionary { Dictionary, Room }
 import ./schedule { Call, Schedule, Target }
-import ./sequences { Operand, Sequence, Step, Ticks }
+import ./sequences { Operand, Sequence, Step, Ticks, only_narrows }
 
 part load_file/reading, load_file/writing
 

@@ -34,9 +34,39 @@ pub fn Sequence.duration(self) -> Ticks {
   @steps[@steps.size - 1].offset
 }
 
+// Whatever a call gives for the parameters, within their ranges, `argument` allows this operand.
+pub spec fn Operand.suits(self, argument: Argument, parameters: [Argument]) -> Bool {
+  match self {
+    :constant(value) => argument.allows(value)
+    :parameter(position) => position < parameters.size and parameters[position].is_within(argument)
+  }
+}
+
+pub spec fn Step.is_in_range(self, dictionary: Dictionary, parameters: [Argument]) -> Bool {
+  dictionary.commands.get(@command) is some(command)
+    and @operands.size == command.arguments.size
+    and every i in 0..@operands.size { @operands[i].suits(command.arguments[i], parameters) }
+}
+
+pub spec fn Sequence.is_in_range(self, dictionary: Dictionary) -> Bool {
+  every step in @steps { step.is_in_range(dictionary, @parameters) }
+}
+
+// Each earlier parameter keeps its position, and allows nothing new.
+pub spec fn only_narrows(parameters: [Argument], earlier: [Argument]) -> Bool {
+  earlier.size <= parameters.size
+    and every i in 0..earlier.size { parameters[i].is_within(earlier[i]) }
+}
+
 // Records that the named parameter fills `argument`, and returns the parameter's position. A
 // parameter allows only the values that suit all of its uses, so this is none if no value would.
 pub fn use_parameter(edit parameters: List<Argument>, name: Str, argument: Argument) -> Size? {
+  claim if result is some(at) {
+    at < parameters.size and parameters[at].name == name and parameters[at].is_within(argument)
+  }
+
+  claim only_narrows(parameters, old parameters)
+
   position = parameters.find_where(parameter => parameter.name == name) else {
     parameters.push(Argument { ..argument, name })
     return parameters.size - 1
@@ -49,6 +79,10 @@ pub fn use_parameter(edit parameters: List<Argument>, name: Str, argument: Argum
 }
 
 pub fn parse(text: Str, dictionary: Dictionary) -> List<Sequence> {
+  claim if succeeds {
+    every sequence in result { sequence.is_in_range(dictionary) }
+  }
+
   lines = source.lines(text)
   var sequences = List<Sequence>(), rest = lines[..]
   while rest.first() is some(heading) {
@@ -66,6 +100,8 @@ pub fn parse(text: Str, dictionary: Dictionary) -> List<Sequence> {
 }
 
 fn parse_sequence(heading: Line, lines: [Line], dictionary: Dictionary) -> Sequence {
+  claim if succeeds { result.is_in_range(dictionary) }
+
   if heading.first != "sequence" or heading.rest.is_empty() {
     fail heading.mistake("expected: sequence NAME PARAMETER...")
   }
@@ -80,6 +116,8 @@ fn parse_sequence(heading: Line, lines: [Line], dictionary: Dictionary) -> Seque
 
   var parameters = List<Argument>(), steps = List<Step>()
   for line in lines {
+    invariant every earlier in steps { earlier.is_in_range(dictionary, parameters) }
+
     step = parse_step(line, dictionary, declared, edit parameters)
     if steps.last() is some(previous) and step.offset < previous.offset {
       fail line.mistake("this step is earlier than the one above: times count from the start")
@@ -105,6 +143,10 @@ fn parse_step(
   declared: [Text],
   edit parameters: List<Argument>,
 ) -> Step {
+  claim if succeeds {
+    result.is_in_range(dictionary, parameters) and only_narrows(parameters, old parameters)
+  }
+
   usage = line.mistake("expected: +TICKS COMMAND NAME=VALUE...")
   offset = parse_ticks(line.first.strip_prefix("+") else fail usage) else fail usage
   name = line.rest.first() else fail usage
@@ -113,6 +155,10 @@ fn parse_step(
   expected = dictionary.commands[command].arguments
   var operands = List<Operand>()
   for index, word in arguments.in_order(line, expected, line.rest[1..]) {
+    invariant only_narrows(parameters, old parameters)
+    invariant operands.size == index
+      and every i in 0..index { operands[i].suits(expected[i], parameters) }
+
     if word.strip_prefix("$") is some(parameter) {
       if not declared.any(each => each == parameter) {
         fail line.mistake("{word} isn't a parameter")

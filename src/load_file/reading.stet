@@ -53,24 +53,46 @@ fn Reader.schedule(edit self) -> Schedule {
 }
 
 fn Reader.sequence(edit self, name: Str) -> Sequence {
+  claim if succeeds { result.is_in_range(@codec.dictionary) }
+
   var parameters = List<Argument>(), steps = List<Step>()
   for _ in 0..@number() {
-    offset = later(steps.last()?.offset else 0, @number())
-    opcode = @number()
-    command = @command(opcode)
-    var operands = List<Operand>()
-    for argument in @codec.dictionary.commands[command].arguments {
-      operands.push(@operand(argument, edit parameters))
-    }
+    invariant every step in steps { step.is_in_range(@codec.dictionary, parameters) }
 
-    steps.push(Step { offset, command, operands })
+    steps.push(@step(steps.last()?.offset else 0, edit parameters))
   }
 
   if steps.is_empty() { fail flaw("the sequence in {name} has no steps") }
   Sequence(name, parameters, steps)
 }
 
+fn Reader.step(edit self, previous: Ticks, edit parameters: List<Argument>) -> Step {
+  claim if succeeds { result.offset >= previous }
+  claim if succeeds {
+    result.is_in_range(@codec.dictionary, parameters) and only_narrows(parameters, old parameters)
+  }
+
+  offset = later(previous, @number())
+  opcode = @number()
+  command = @command(opcode)
+  expected = @codec.dictionary.commands[command].arguments
+  var operands = List<Operand>()
+  for index, argument in expected {
+    invariant only_narrows(parameters, old parameters)
+    invariant operands.size == index
+      and every i in 0..index { operands[i].suits(expected[i], parameters) }
+
+    operands.push(@operand(argument, edit parameters))
+  }
+
+  Step { offset, command, operands }
+}
+
 fn Reader.operand(edit self, argument: Argument, edit parameters: List<Argument>) -> Operand {
+  claim if succeeds {
+    result.suits(argument, parameters) and only_narrows(parameters, old parameters)
+  }
+
   tag = @number()
   if tag == 0 { return :constant(@value(argument)) }
   position = sequences.use_parameter(edit parameters, "parameter {tag}", argument)
