@@ -1,7 +1,7 @@
 // Reads the week's activities.
 import ./arguments
 import ./dictionary { Dictionary }
-import ./schedule { Call, Schedule, Target }
+import ./schedule { Call, Schedule, Target, commands_stay_in_range }
 import ./sequences { Sequence, parse_ticks }
 import ./source { Line, Mistake }
 
@@ -9,6 +9,12 @@ import ./source { Line, Mistake }
 pub data Week { schedule: Schedule, lines: List<Int> }
 
 pub fn parse(text: Str, dictionary: Dictionary, take library: List<Sequence>) -> Week {
+  proved require every sequence in library { sequence.is_in_range(dictionary) }
+  claim if succeeds { result.schedule.is_in_range(dictionary) }
+  claim if succeeds {
+    every event in result.schedule.timeline() { event.is_in_range(dictionary) }
+  }
+
   var listed = List<(Call, Int)>()
   for line in source.lines(text) {
     listed.push((parse_call(line, dictionary, library), line.number))
@@ -19,13 +25,14 @@ pub fn parse(text: Str, dictionary: Dictionary, take library: List<Sequence>) ->
   }
 
   listed.sort_by_int(((call, _)) => call.tick)
-  Week {
-    schedule: Schedule(library, listed.map(((call, _)) => call)),
-    lines: listed.map(((_, line)) => line),
-  }
+  schedule = Schedule(library, listed.map(((call, _)) => call))
+  proof commands_stay_in_range(dictionary, schedule)
+  Week { schedule, lines: listed.map(((_, line)) => line) }
 }
 
 fn parse_call(line: Line, dictionary: Dictionary, library: [Sequence]) -> Call {
+  claim if succeeds { result.is_in_range(dictionary, library) }
+
   usage = "expected: TICK NAME ARGUMENT=VALUE..."
   tick = parse_ticks(line.first) else fail line.mistake(usage)
   name = line.rest.first() else fail line.mistake(usage)

@@ -45,6 +45,10 @@ pub proof fn packing_loses_nothing(bounds: Bounds, value: Int) {
 
 pub spec fn Argument.allows(self, value: Int) -> Bool { @bounds.low <= value <= @bounds.high }
 
+pub spec fn allow_all(arguments: [Argument], values: [Int]) -> Bool {
+  values.size == arguments.size and every i in 0..values.size { arguments[i].allows(values[i]) }
+}
+
 // `other` allows every value that this does, and gives it the same meaning.
 pub spec fn Argument.is_within(self, other: Argument) -> Bool {
   other.bounds.low <= @bounds.low

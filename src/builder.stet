@@ -39,6 +39,15 @@ pub fn build(codec: Codec, week: Week) -> Build {
     }
   }
 
+  // No file makes the satellite run a command with an argument that's out of range.
+  claim if succeeds {
+    every load in result.loads {
+      if load.schedule.timeline() returns events {
+        every event in events { event.is_in_range(codec.dictionary) }
+      }
+    }
+  }
+
   // No file overflows the satellite's memory.
   claim if succeeds {
     every file in result.files { file.size <= codec.dictionary.limits.bytes }

@@ -5,7 +5,7 @@ import leb128
 import cursor/bits
 import ./arguments { Argument }
 import ./dictionary { Dictionary, Room }
-import ./schedule { Call, Schedule, Target }
+import ./schedule { Call, Schedule, Target, commands_stay_in_range }
 import ./sequences { Operand, Sequence, Step, Ticks, only_narrows }
 
 part load_file/reading, load_file/writing

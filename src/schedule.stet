@@ -1,6 +1,6 @@
 // Timed calls, and the commands that they expand to. The whole week is a schedule, and so is the
 // part of it in one load.
-import ./arguments { Argument }
+import ./arguments { Argument, allow_all }
 import ./dictionary { Dictionary, Room }
 import ./sequences { Sequence, Step, Ticks }
 
@@ -263,6 +263,31 @@ fn step_event(step: Step, call: Call, position: Size, index: Size) -> Event {
     values,
     call: position,
     step: index,
+  }
+}
+
+pub spec fn Call.is_in_range(self, dictionary: Dictionary, sequences: [Sequence]) -> Bool {
+  match @target {
+    :command(at) =>
+      dictionary.commands.get(at) is some(command) and allow_all(command.arguments, @values)
+    :sequence(at) => sequences.get(at) is some(sequence) and allow_all(sequence.parameters, @values)
+  }
+}
+
+pub spec fn Schedule.is_in_range(self, dictionary: Dictionary) -> Bool {
+  every sequence in @sequences { sequence.is_in_range(dictionary) }
+    and every call in @calls { call.is_in_range(dictionary, @sequences) }
+}
+
+// The command has one value for each of its arguments, in the range that the dictionary gives it.
+pub spec fn Event.is_in_range(self, dictionary: Dictionary) -> Bool {
+  dictionary.commands.get(@command) is some(command) and allow_all(command.arguments, @values)
+}
+
+pub proof fn commands_stay_in_range(dictionary: Dictionary, schedule: Schedule) {
+  require schedule.is_in_range(dictionary)
+  claim every event: Event {
+    if schedule.asks_for(event) { event.is_in_range(dictionary) }
   }
 }
 

@@ -1,10 +1,15 @@
 part of load_file
 
-// Reads a load, trusting nothing in it. Every value in the result is within its range.
+// Reads a load, trusting nothing in it.
 pub fn Codec.decode(self, file: [u8]) -> Load {
   claim if succeeds { result.bytes == file.size }
   claim if succeeds {
     file.be32(file.size - 4) == crc.crc32(0, file[..file.size - 4])
+  }
+
+  claim if succeeds { result.schedule.is_in_range(@dictionary) }
+  claim if succeeds {
+    every event in result.schedule.timeline() { event.is_in_range(@dictionary) }
   }
 
   if not file.starts_with(magic) or file.size < frame_bytes { fail flaw("it isn't a load") }
@@ -17,6 +22,7 @@ pub fn Codec.decode(self, file: [u8]) -> Load {
     fail flaw("a field is cut short or too large")
   }
 
+  proof commands_stay_in_range(@dictionary, schedule)
   Load { label, schedule, bytes: file.size }
 }
 
@@ -41,6 +47,8 @@ fn Codec.decode_contents(self, contents: [u8]) -> (Label, Schedule) {
 type Reader { codec: read Codec, packed: bits.Reader, tables: Cursor }
 
 fn Reader.schedule(edit self) -> Schedule {
+  claim if succeeds { result.is_in_range(@codec.dictionary) }
+
   var slots = List<Sequence>(), calls = List<Call>()
   for slot in 0..@number() { slots.push(@sequence("slot {slot}")) }
   for _ in 0..@number() { calls.push(@call(slots, calls.last()?.tick else 0)) }
@@ -101,6 +109,10 @@ fn Reader.operand(edit self, argument: Argument, edit parameters: List<Argument>
 }
 
 fn Reader.call(edit self, slots: [Sequence], previous: Ticks) -> Call {
+  claim if succeeds {
+    result.tick >= previous and result.is_in_range(@codec.dictionary, slots)
+  }
+
   tick = later(previous, @number())
   code = @number()
   target: Target = if code % 2 == 0 {
