@@ -102,7 +102,20 @@ fn flaw(load: Load, message: Str) -> Flaw {
 }
 
 // Returns what the satellite runs if it's sent these loads in turn.
-pub fn expand(loads: [Load]) -> List<Event> { loads.flat_map(load => load.schedule.timeline()) }
+pub fn expand(loads: [Load]) -> List<Event> {
+  // No load can hide a command from the comparison, or be credited with one that none of them has.
+  claim every load in loads {
+    if load.schedule.timeline() returns events {
+      every event in events { result.has(event) }
+    }
+  }
+
+  claim every event in result {
+    any load in loads { load.schedule.asks_for(event) }
+  }
+
+  loads.flat_map(load => load.schedule.timeline())
+}
 
 pub spec fn same_commands(a: [Event], b: [Event]) -> Bool {
   a.size == b.size and every i in 0..a.size {

@@ -23,6 +23,13 @@ claim never uses files except [files.read, save_loads]
 // Loads are only said to have passed if those very loads did.
 claim before report.verdict(passed) { checker.check_loads(loads: passed) returned _ }
 
+// They're only said to be as requested if the loads that passed run the week that was read.
+claim before report.request_verdict() {
+  last report.verdict(passed) returned _
+    and last activities.parse returned week
+    and checker.same_commands(checker.expand(passed), week.schedule.timeline())
+}
+
 // Packs a satellite's timed activities into binary loads that each end in a safe state.
 data Options { command: Command }
 
@@ -116,6 +123,14 @@ fn read_load(codec: Codec, file: cli.File) -> Load {
 }
 
 fn run_check(options: CheckOptions) {
+  // No file is skipped, and a check can't succeed without the verdicts that it was asked for.
+  claim before report.verdict(passed) { passed.size == options.loads.size }
+  claim if succeeds {
+    report.verdict called and load_file.Codec.decode never failed
+  }
+
+  claim if succeeds and options.activities is not none { report.request_verdict called }
+
   codec = read_codec(options.dictionary)
   known = codec.dictionary
   var week: Week? = none
@@ -138,9 +153,7 @@ fn run_check(options: CheckOptions) {
   }
 
   Console.print(report.verdict(loads))
-  if week is not none {
-    Console.print("The commands and ticks are exactly those requested.")
-  }
+  if week is not none { Console.print(report.request_verdict()) }
 }
 
 fn report_error(exit_code: u8, message: Str) -> u8 {

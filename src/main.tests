@@ -118,6 +118,30 @@ test "the check compares loads, in any order, with the activities" with scenario
   })
 }
 
+test "loads aren't said to be as requested if the request differs, or isn't given" with scenarios {
+  with_tool(() => {
+    expect run_command(build).exit_code == 0
+    expect not run_command(check_both).stdout.contains("requested")
+
+    (from, to, found, wanted) = each(
+      (
+        "kbps=512",
+        "kbps=513",
+        "SEND_IMAGES kbps=512 at tick 95060",
+        "SEND_IMAGES kbps=513 at tick 95060",
+      ),
+      ("3800 ", "3801 ", "HEATER level=off at tick 3800", "HEATER level=off at tick 3801"),
+      ("95000", "# 95000", "POINT_AT_EARTH roll=0 at tick 95000", "nothing more"),
+    )
+
+    write_file("week", samples.week_text.replace(from, to))
+    checked = run_command(check_both + against_week)
+    expect not checked.stdout.contains("requested") and not checked.stdout.contains("Passed")
+    expect CommandResult { ..checked, stdout: "" }
+      == refused("the loads run {found} where the activities ask for {wanted}")
+  })
+}
+
 test "an unsafe load's timeline is shown, and it fails" with scenarios {
   with_tool(() => {
     expect run_command(build).exit_code == 0

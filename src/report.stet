@@ -50,3 +50,5 @@ pub fn verdict(loads: [Load]) -> Text {
   total = Int(loads[0].label.count).with_noun("load", "loads")
   "Passed: {loads.size.with_commas()} of {total} checked, each within the limits and ending safe."
 }
+
+pub fn request_verdict() -> Text { "The commands and ticks are exactly those requested." }
