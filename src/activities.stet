@@ -8,11 +8,43 @@ import ./source { Line, Mistake }
 // What the operators asked for. `lines` has the line in their file for each call.
 pub data Week { schedule: Schedule, lines: List<Int> }
 
+// The call has the tick, the name and the values that are written on the line.
+spec fn is_written(call: Call, line: Line, dictionary: Dictionary, library: [Sequence]) -> Bool {
+  if not call.is_in_range(dictionary, library) { return false }
+  (name, parameters) = match call.target {
+    :command(at) => (dictionary.commands[at].name, dictionary.commands[at].arguments)
+    :sequence(at) => (library[at].name, library[at].parameters)
+  }
+
+  line.first.parse_digits(10) is some(tick)
+    and tick == call.tick
+    and line.rest.first() == name
+    and every i, value in call.values {
+      any word in line.rest[1..] { parameters[i].is_written(word, value) }
+    }
+}
+
 pub fn parse(text: Str, dictionary: Dictionary, take library: List<Sequence>) -> Week {
   proved require every sequence in library { sequence.is_in_range(dictionary) }
+  claim if succeeds { result.schedule.sequences == old library }
   claim if succeeds { result.schedule.is_in_range(dictionary) }
   claim if succeeds {
     every event in result.schedule.timeline() { event.is_in_range(dictionary) }
+  }
+
+  // Each line becomes one call, as it's written, and there are no others.
+  claim if succeeds {
+    result.schedule.calls.size == source.lines(text).size
+      and result.lines.size == source.lines(text).size
+  }
+
+  claim if succeeds {
+    every line in source.lines(text) {
+      any at, call in result.schedule.calls {
+        result.lines.get(at) == line.number
+          and is_written(call, line, dictionary, result.schedule.sequences)
+      }
+    }
   }
 
   var listed = List<(Call, Int)>()
@@ -32,6 +64,7 @@ pub fn parse(text: Str, dictionary: Dictionary, take library: List<Sequence>) ->
 
 fn parse_call(line: Line, dictionary: Dictionary, library: [Sequence]) -> Call {
   claim if succeeds { result.is_in_range(dictionary, library) }
+  claim if succeeds { is_written(result, line, dictionary, library) }
 
   usage = "expected: TICK NAME ARGUMENT=VALUE..."
   tick = parse_ticks(line.first) else fail line.mistake(usage)

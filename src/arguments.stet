@@ -89,13 +89,29 @@ pub fn Argument.show(self, value: Int) -> Text {
   if @choices.is_empty() { "{@name}={value}" } else { "{@name}={@choices[value]}" }
 }
 
+// The word is NAME=VALUE for this argument, and `value` is what that stands for.
+pub spec fn Argument.is_written(self, word: Str, value: Int) -> Bool {
+  word.cut('=') is (name, some(text)) and name == @name and @value_of(text) == value
+}
+
+pub spec fn assigns(words: [Text], name: Str, value: Str) -> Bool {
+  any word in words {
+    word.cut('=') is (left, some(right)) and left == name and right == value
+  }
+}
+
 // Reads NAME=VALUE words, and returns the values in the order of `arguments`. Each has to be given
 // exactly once.
 pub fn in_order(line: Line, arguments: [Argument], words: [Text]) -> List<Text> {
   claim if succeeds { result.size == arguments.size }
+  claim if succeeds {
+    every i, value in result { assigns(words, arguments[i].name, value) }
+  }
 
   var given = Map<Text, Text>()
   for word in words {
+    invariant every key, text in given { assigns(words, key, text) }
+
     (name, value) = line.assignment(word)
     if not arguments.any(argument => argument.name == name) {
       fail line.mistake("unknown argument {name}")

@@ -7,8 +7,13 @@ pub data Mistake { line: Int?, message: Text }
 pub data Line { number: Int, first: Text, rest: List<Text> }
 
 pub fn lines(text: Str) -> List<Line> {
+  claim result.strictly_sorted((a, b) => a.number < b.number)
+
   var found = List<Line>()
   for index, line in text.trim_prefix("\u{feff}").lines() {
+    invariant found.strictly_sorted((a, b) => a.number < b.number)
+    invariant every earlier in found { earlier.number <= index }
+
     (content, _) = line.cut('#')
     words: List<Text> = content.words().map(word => copy word)
     first = words.first() else continue
