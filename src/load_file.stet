@@ -31,6 +31,10 @@ pub data Flaw { message: Text }
 
 // A dictionary, and what all of its loads need from it.
 pub type Codec { pub readonly dictionary: Dictionary, fingerprint: u32, by_opcode: Map<Int, Size> }
+  claim @fingerprint == fingerprint(@dictionary)
+  claim every opcode, at in @by_opcode {
+    at < @dictionary.commands.size and @dictionary.commands[at].opcode == opcode
+  }
 
 pub fn Codec.new(take dictionary: Dictionary) -> Codec {
   var by_opcode = Map<Int, Size>()

@@ -78,7 +78,13 @@ test "every flipped bit and every cut is noticed" {
 }
 
 test "a load is refused if the commands have changed, but not if only the limits have" {
-  (from, to) = each(("1..9", "2..10"), ("off on", "on off"), ("LAMP", "FAN"))
+  (from, to) = each(
+    ("1..9", "2..10"),
+    ("off on", "on off"),
+    ("LAMP", "FAN"),
+    ("LAMP 7", "LAMP 8"),
+    ("level", "glow"),
+  )
   expect Codec(dictionary.parse(lamp.replace(from, to))).decode(sample()) fails Flaw {
     message: "it was built for a dictionary with other commands",
   }

@@ -7,6 +7,10 @@ pub fn Codec.decode(self, file: [u8]) -> Load {
     file.be32(file.size - 4) == crc.crc32(0, file[..file.size - 4])
   }
 
+  claim if succeeds {
+    file.starts_with("SAT1") and file.be32(4) == fingerprint(@dictionary)
+  }
+
   claim if succeeds { result.schedule.is_in_range(@dictionary) }
   claim if succeeds {
     every event in result.schedule.timeline() { event.is_in_range(@dictionary) }
