@@ -12,6 +12,7 @@ test "activities are put in order, and keep their lines" {
 test week_of {
   "# none"          => fails Mistake { line: none, message: "there are no activities" }
   "-1 OPEN_SHUTTER" => fails Mistake { line: 1, message: "expected: TICK NAME ARGUMENT=VALUE..." }
+  "1"               => fails Mistake { line: 1, message: "expected: TICK NAME ARGUMENT=VALUE..." }
   "1 LAUNCH"        => fails Mistake { line: 1, message: "LAUNCH isn't a sequence or a command" }
   "1 DOWNLINK"      => fails Mistake { line: 1, message: "kbps is missing" }
 }

@@ -33,14 +33,20 @@ table Bad        | lines: Str                         | message: Str {
   keyword        | "comand X 1"                       | "expected limit, state, command, arg, needs or sets"
   limit_twice    | "limit bytes 5"                    | "limit bytes is given twice"
   limit_name     | "limit slots 5"                    | "the limits are sequence_slots, call_slots and bytes"
+  no_limit       | "limit bytes"                      | "expected: limit NAME NUMBER"
+  no_values      | "state fan safe=off"               | "expected: state NAME VALUE... safe=VALUE"
   no_safe        | "state fan on off"                 | "expected: state NAME VALUE... safe=VALUE"
   odd_safe       | "state fan on off safe=idle"       | "state fan has no value idle"
   state_twice    | "state lamp a b safe=a"            | "lamp is already a state"
   name_twice     | "command LAMP 8"                   | "LAMP is already a command"
   opcode_twice   | "command FAN 0x7"                  | "LAMP already has opcode 0x7"
   large_opcode   | "command FAN 65536"                | "an opcode is a number from 0 to 0xFFFF"
+  no_opcode      | "command FAN"                      | "expected: command NAME OPCODE"
+  odd_opcode     | "command FAN x"                    | "an opcode is a number from 0 to 0xFFFF"
+  no_range       | "arg size"                         | "expected: arg NAME LOW..HIGH, or arg NAME CHOICE..."
   argument_twice | "arg level 1..2"                   | "level is already an argument of LAMP"
   empty_range    | "arg size 2..1"                    | "'2..1' isn't a range, low..high"
+  two_needs      | "needs lamp=on lamp=off"           | "expected: needs STATE=VALUE"
   unknown_state  | "needs fan=on"                     | "no state fan is declared above"
   unknown_value  | "sets lamp=dim"                    | "state lamp has no value dim"
   by_number      | "sets lamp=$level"                 | "no argument level with choices is declared above"
@@ -59,5 +65,6 @@ test "a mistake is reported with its line" {
 test "every limit is required, and details follow a command" {
   expect parse("") fails Mistake { line: none, message: "limit sequence_slots is missing" }
   expect parse("limit bytes -1") fails Mistake { message: "a limit can't be negative", .. }
+  expect parse("limit bytes 1k") fails Mistake { message: "'1k' isn't a number", .. }
   expect parse("arg x 1..2") fails Mistake { line: 1, message: "arg has to follow a command" }
 }

@@ -92,6 +92,34 @@ test "a load is refused if the commands have changed, but not if only the limits
   expect Codec(dictionary.parse(lamp.replace("999", "5"))).decode(sample()) succeeds
 }
 
+test "a load's number has to be one of its build's" {
+  number: u8 = each(0, 4)
+  var file = copy sample()[..39]
+  file[15] = number
+  file.put_be32(crc.crc32(0, file))
+  expect lamp_codec().decode(file) fails Flaw { message }
+    and message == "it's labeled as load {number} of 3"
+}
+
+test "a build's file names sort in the order to send them, even past 999 loads" {
+  names =
+    List.filled_by(1001, at => Label { build: 0, number: u32(at + 1), count: 1001 }.file_name())
+  expect names.is_sorted() and names[0] == "load-0001.bin" and names[1000] == "load-1001.bin"
+}
+
+test "a load can't give a parameter a value that suits only one of its uses" {
+  codec = Codec(dictionary.parse(lamp + "\ncommand FAN 8\narg speed 3..20"))
+  lamp_step = "00070001"
+  fan_step = "000801"
+  steps = each(lamp_step + fan_step, fan_step + lamp_step)
+
+  // The bits are power=off, and then three for the parameter's distance from 3.
+  nine = codec.frame(label, bytes_of("0160 01 02 {steps} 01 0001"))
+  ten = codec.frame(label, bytes_of("0170 01 02 {steps} 01 0001"))
+  expect codec.decode(nine).schedule.calls[0].values == [9]
+  expect codec.decode(ten) fails Flaw { message: "parameter 1 is out of range: expected 3..9" }
+}
+
 // The checksum is right, as it would be from a faulty builder.
 fn flaw_in_body(hex: Str) -> Text {
   codec = lamp_codec()

@@ -50,6 +50,28 @@ test "an argument out of range stops the build, even in the last load" with scen
   })
 }
 
+test "a week that's unsafe, too large or empty stops the build, and nothing is saved"
+    with scenarios {
+  (week, message) = each(
+    (
+      samples.week_text + "99000 RADIO power=on",
+      "week:13: RADIO at tick 99000 leaves radio=on, and nothing restores the safe radio=off",
+    ),
+    (
+      samples.week_text + "99000 CLOSE_SHUTTER\n".repeat(7),
+      "week:13: there's no safe place to stop from tick 99000 to 99000,"
+        + " and that stretch needs 7 call slots (the limit is 6)",
+    ),
+    ("", "week: there are no activities"),
+  )
+
+  with_tool(() => {
+    write_file("week", week)
+    expect run_command(build) == refused(message)
+    expect read_file_bytes("loads/load-001.bin") is none
+  })
+}
+
 test "a file that's missing or isn't text is named" with scenarios {
   with_tool(() => {
     expect run_command(build.replace("week", "lost"))

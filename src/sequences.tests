@@ -30,6 +30,7 @@ test mistake_in {
   "sequence S\n+0 OPEN_SHUTTER\nsequence S\n+0 OPEN_SHUTTER" => "3: S is already a sequence"
   "sequence S\n5 OPEN_SHUTTER"         => "2: expected: +TICKS COMMAND NAME=VALUE..."
   "sequence S\n+-5 OPEN_SHUTTER"       => "2: expected: +TICKS COMMAND NAME=VALUE..."
+  "sequence S\n+0"                     => "2: expected: +TICKS COMMAND NAME=VALUE..."
   "sequence S\n+0 S"                   => "2: S isn't a command"
   "sequence S\n+0 SEND_IMAGES kbps=63" => "2: kbps=63 isn't allowed: expected 64..2048"
   "sequence S\n+0 SEND_IMAGES kbps=$n" => "2: $n isn't a parameter"
