@@ -29,6 +29,7 @@ pub fn safe_stops(dictionary: Dictionary, week: Schedule, events: [Event]) -> Li
   var stops = List<Size>(), equipment = Equipment(dictionary), done: Size = 0, busy_until = 0
   for position, call in week.calls {
     invariant done <= events.size and equipment.is_after(dictionary, events[..done])
+    invariant every stop in stops { is_safe_stop(dictionary, week, events, stop) }
     invariant every event: Event {
       if week.asks_for(event) and event.call < position { event.tick <= busy_until }
     }
@@ -42,6 +43,11 @@ pub fn safe_stops(dictionary: Dictionary, week: Schedule, events: [Event]) -> Li
 
     if position > 0 and busy_until < call.tick and equipment.first_unsafe(dictionary) is none {
       prove events.count(event => event.tick < call.tick) == done
+      prove every event: Event {
+        if week.asks_for(event) { (event.tick < call.tick) == (event.call < position) }
+      }
+
+      prove is_safe_stop(dictionary, week, events, position)
       stops.push(position)
     }
 
