@@ -100,8 +100,6 @@ pub fn Schedule.portion(self, start: Size, end: Size) -> Schedule {
     if @calls[start + at].target is :sequence(from) {
       calls[at].target is :sequence(slot) and used.get(slot) == from
     }
-  } by {
-    prove @calls[start..end][at] == @calls[start + at]
   }
 
   Schedule(used.map(sequence => @sequences[sequence]), calls)
@@ -217,6 +215,7 @@ fn Schedule.events_by_call(self) -> List<Event> {
 
   var events = List<Event>()
   for position, call in @calls {
+    // The earlier calls are done, and none of this one's steps is.
     invariant @lists_up_to(events, position, 0)
 
     match call.target {

@@ -116,6 +116,7 @@ fn parse_sequence(heading: Line, lines: [Line], dictionary: Dictionary) -> Seque
 
   var parameters = List<Argument>(), steps = List<Step>()
   for line in lines {
+    // A later step can only narrow a parameter, so the earlier steps stay in range.
     invariant every earlier in steps { earlier.is_in_range(dictionary, parameters) }
 
     step = parse_step(line, dictionary, declared, edit parameters)

@@ -11,7 +11,6 @@ pub fn lines(text: Str) -> List<Line> {
 
   var found = List<Line>()
   for index, line in text.trim_prefix("\u{feff}").lines() {
-    invariant found.strictly_sorted((a, b) => a.number < b.number)
     invariant every earlier in found { earlier.number <= index }
 
     (content, _) = line.cut('#')

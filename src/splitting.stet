@@ -43,10 +43,6 @@ pub fn safe_stops(dictionary: Dictionary, week: Schedule, events: [Event]) -> Li
 
     if position > 0 and busy_until < call.tick and equipment.first_unsafe(dictionary) is none {
       prove events.count(event => event.tick < call.tick) == done
-      prove every event: Event {
-        if week.asks_for(event) { (event.tick < call.tick) == (event.call < position) }
-      }
-
       prove is_safe_stop(dictionary, week, events, position)
       stops.push(position)
     }
@@ -85,10 +81,6 @@ pub fn split(dictionary: Dictionary, week: Schedule, events: [Event]) -> List<Sc
   var loads = List<Schedule>(), from = 0
   while from < stops.size - 1 {
     invariant 0 <= from < stops.size and call_count(loads) == stops[from]
-    invariant every i in 0..loads.size { loads[i].is_portion(week, call_count(loads[..i])) }
-    invariant every i in 1..loads.size {
-      is_safe_stop(dictionary, week, events, call_count(loads[..i]))
-    }
 
     to = from + furthest_stop(dictionary, week, stops[from..])
     if to == from { fail NoSafeStop { start: stops[from], end: stops[from + 1] } }

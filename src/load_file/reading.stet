@@ -69,8 +69,6 @@ fn Reader.sequence(edit self, name: Str) -> Sequence {
 
   var parameters = List<Argument>(), steps = List<Step>()
   for _ in 0..@number() {
-    invariant every step in steps { step.is_in_range(@codec.dictionary, parameters) }
-
     steps.push(@step(steps.last()?.offset else 0, edit parameters))
   }
 
@@ -90,7 +88,6 @@ fn Reader.step(edit self, previous: Ticks, edit parameters: List<Argument>) -> S
   expected = @codec.dictionary.commands[command].arguments
   var operands = List<Operand>()
   for index, argument in expected {
-    invariant only_narrows(parameters, old parameters)
     invariant operands.size == index
       and every i in 0..index { operands[i].suits(expected[i], parameters) }
 
