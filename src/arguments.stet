@@ -65,6 +65,8 @@ pub fn Argument.value_of(self, word: Str) -> Int? {
     if @bounds.low <= number <= @bounds.high { result == number } else { result is none }
   }
 
+  claim if not @choices.is_empty() and result is some(value) { @choices.get(value) == word }
+
   value = if @choices.is_empty() {
     try source.parse_number(word)
   } else {
