@@ -57,19 +57,24 @@ The activities, in any order. Each calls a sequence or one command:
 
 ## How sure it is
 
-**Proved, for every input**
-- An argument's value is accepted only if it's in range, whether it's read from text or from a load. A number is never clamped, and packing it loses nothing.
+**Proved, for every input.** The proofs cover runs that finish. They don't rule out a panic.
+- Each line of the activities becomes one call, with the tick, name and values that are written there, and there are no other calls.
+- A timeline has each step of each call exactly once, at the call's tick plus the step's time, with the step's constants and the call's values, and has nothing else. It's in order of tick, then of call, then of step.
+- Every command in a timeline has its arguments in the dictionary's ranges, whether it came from text or from a load. A parameter allows only what every argument that it fills allows. A number is never clamped, and storing it as a distance from the low end of its range loses nothing.
+- The splitter puts each activity whole into one load, in order, and cuts only where every earlier activity has finished. That proof stops before the loads are turned into bytes.
+- A file is read as a load only if its checksum is right and it has this dictionary's fingerprint.
 - A decoded load passes the check exactly when it's within all three limits, each command of its timeline finds the states that it needs, and the last leaves them all safe.
-- Several loads pass only if each does, they're consecutive loads of one build, and each one's last tick is before the next one's first.
-- Two timelines match only if they have the same commands, arguments and ticks, in the same order.
+- Several loads pass exactly when each does, they're consecutive loads of one build, and each one's last command is before the next one's first call. Every command of a load then runs before every command of any later one.
+- `check` gives its "Passed" verdict only for loads that passed. It gives its "exactly those requested" verdict only if those same loads expand to the activities' commands, arguments and ticks, in the same order.
 - Only a build that succeeded is saved.
 
-**Checked on every build.** The build decodes its own bytes, puts them through that check, and compares their timeline with the activities'. It's proved that no build succeeds without passing both, and a failure there is a panic.
+**Checked on every build.** The encoder isn't proved. So the build decodes its own bytes, puts them through that check, and compares their timeline with the activities'. It's proved that no build succeeds without passing both, and a failure there is a panic.
 
 **Only tested**
-- Reading the three text files, including that each value is held to the right argument's range.
-- Expanding calls into a timeline, and finding a load's last tick. The build and the check share that code, so it's compared with a separate model on generated weeks, and with awk on a week of 355,000 commands.
-- That a week is built whenever it can be split, and in the fewest loads, against a model that tries every split.
-- That the bytes follow FORMAT.md, and that damaged or malformed files are refused.
+- Splitting text into lines and words, and reading an argument's digits.
+- That the dictionary and the sequences are read as they're written, and that valid input is accepted.
+- That a week is built whenever it can be split, in the fewest loads, and that each activity is still whole in its file. Generated weeks are compared with a model that tries every split, on a mission with two states, `needs`, and pairs of arguments and parameters. A week of 355,000 commands is compared with awk.
+- That several loads' timelines are joined in turn, each once. It's proved that joining them loses no command and invents none.
+- That the bytes and the fingerprint follow FORMAT.md, that the checksum notices a flipped bit or a cut, and that malformed files are refused.
 - That a kill, a power cut, a failing disk or a second build leaves all of a build's loads or none.
-- What's printed.
+- The words that are printed.
