@@ -72,7 +72,7 @@ The activities, in any order. Each calls a sequence or one command:
 
 **Only tested**
 - Splitting text into lines and words, and reading an argument's digits.
-- That the dictionary and the sequences are read as they're written, and that valid input is accepted.
+- That the dictionary and the sequences are read as they're written, that activities which start at one tick keep the order of their lines, and that valid input is accepted.
 - That a week is built whenever it can be split, in the fewest loads, and that each activity is still whole in its file. Generated weeks are compared with a model that tries every split, on a mission with two states, `needs`, and pairs of arguments and parameters. A week of 355,000 commands is compared with awk.
 - That several loads' timelines are joined in turn, each once. It's proved that joining them loses no command and invents none.
 - That the bytes and the fingerprint follow FORMAT.md, that the checksum notices a flipped bit or a cut, and that malformed files are refused.
