@@ -81,6 +81,14 @@ test "a file that's missing or isn't text is named" with scenarios {
   })
 }
 
+test "a comment can't hide an activity that an editor shows on the next line" with scenarios {
+  with_tool(() => {
+    write_file("week", "1 CLOSE_SHUTTER\n2 CLOSE_SHUTTER # again\r9000 DOWNLINK kbps=64\n")
+    expect run_command(build)
+      == refused("week:2: U+000D may look like the end of a line: use LF or CR LF")
+  })
+}
+
 test "older loads are never replaced" with scenarios {
   with_tool(() => {
     expect run_command(build).exit_code == 0
