@@ -19,6 +19,42 @@ test "a stretch that's too long for one load is refused, and not split" {
         + " and that stretch needs 7 call slots (the limit is 6)"
 }
 
+// Unicode's line endings. Editors agree on the first two, and differ on the others.
+table Ending | text: Str {
+  lf         | "\n"
+  cr_lf      | "\r\n"
+  cr         | "\r"
+  vertical   | "\u{b}"
+  form_feed  | "\u{c}"
+  next_line  | "\u{85}"
+  line       | "\u{2028}"
+  paragraph  | "\u{2029}"
+}
+
+fn files_from(texts: [Text]) -> List<List<u8>> {
+  known = dictionary.parse(texts[0])
+  build(Codec(known), activities.parse(texts[2], known, sequences.parse(texts[1], known))).files
+}
+
+test "however a line of any input ends, the loads are the same or the build stops" {
+  var texts: List<Text> = [samples.dictionary_text, samples.sequences_text, samples.week_text]
+  expected = files_from(texts)
+  input = each(0..3)
+  ending = each(Ending.all)
+  comment = each("", "#", " # São Paulo, 東京")
+  original = copy texts[input]
+  lines = original.lines()
+  for at in 1..=lines.size {
+    texts[input] = lines[..at].join("\n") + comment + ending.text + lines[at..].join("\n")
+    files = files_from(texts) catch Mistake { .. } {
+      expect ending is not :lf | :cr_lf
+      continue
+    }
+
+    expect files == expected
+  }
+}
+
 // The rest compares the builder with a slow model of a small mission, written from SPEC.md and
 // FORMAT.md. Its states, arguments and parameters come in pairs that allow the same words, listed
 // in different orders, so that mixing two up gives a wrong answer and not just a refusal.
