@@ -19,6 +19,7 @@
 - A load may end only where every earlier activity has finished, the equipment is safe, and the next activity is at a later tick. An activity lasts from its call's tick to its last step.
 - If the activities between two such places don't fit in one load, the build stops. It never adds commands to make things safe, and never unrolls a sequence to save a slot.
 - The build also stops if the week ends unsafe, if a command's `needs` isn't met, or if there are no activities.
+- Lines end with LF or CR LF. A character that only some editors show as a line break, such as a lone CR or U+2028, is refused in the middle of a line, even in a comment.
 - Only the first mistake is reported. A mistake in a sequence counts even if nothing calls it.
 - A sequence can't call another, its steps are listed in order of time, and it has to use each of its parameters.
 - A parameter that fills several arguments has to suit them all. If they have choices, they need the same list.

@@ -1,4 +1,5 @@
 // What the operators' three text files share: lines of words, comments, names and numbers.
+import unicode
 
 // Why an input is refused. A mistake with no line is about the whole file.
 pub data Mistake { line: Int?, message: Text }
@@ -7,12 +8,13 @@ pub data Mistake { line: Int?, message: Text }
 pub data Line { number: Int, first: Text, rest: List<Text> }
 
 pub fn lines(text: Str) -> List<Line> {
-  claim result.strictly_sorted((a, b) => a.number < b.number)
+  claim if succeeds { result.strictly_sorted((a, b) => a.number < b.number) }
 
   var found = List<Line>()
   for index, line in text.trim_prefix("\u{feff}").lines() {
     invariant every earlier in found { earlier.number <= index }
 
+    check_is_one_line(line, index + 1)
     (content, _) = line.cut('#')
     words: List<Text> = content.words().map(word => copy word)
     first = words.first() else continue
@@ -20,6 +22,18 @@ pub fn lines(text: Str) -> List<Line> {
   }
 
   found
+}
+
+// Only some editors start a new line at these characters. After a #, guessing one way could lose a
+// command, and guessing the other could run one that's commented out.
+fn check_is_one_line(line: Str, number: Int) {
+  for char in unicode.trim(line).chars {
+    if char is '\r' | '\u{b}' | '\u{c}' | '\u{85}' | '\u{2028}' | '\u{2029}' {
+      code = Int(char).hex(4).upper_ascii()
+      message = "U+{code} may look like the end of a line: use LF or CR LF"
+      fail Mistake { line: number, message }
+    }
+  }
 }
 
 pub fn Line.mistake(self, message: Str) -> Mistake { Mistake { line: @number, message } }

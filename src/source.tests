@@ -3,6 +3,10 @@ test "comments, blank lines, CR LF and a byte-order mark are skipped" {
     == [Line { number: 1, first: "a", rest: ["b", "c"] }, Line { number: 4, first: "f", rest: [] }]
 }
 
+test "a page break or a stray CR is skipped where it can't hide anything" {
+  expect lines("a # b\r\r\n\u{c}\n\u{c}c\r").map(line => line.first) == ["a", "c"]
+}
+
 test "numbers are decimal or hexadecimal, and never wrap" {
   expect parse_number("-12") == -12
   expect parse_number("0x1F") == 31
