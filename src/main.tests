@@ -200,3 +200,22 @@ test "the check refuses a damaged load, and one from another build" with scenari
     expect run_command("check dictionary week") == refused("week: it isn't a load")
   })
 }
+
+// A load runs its steps times its calls, so a file of 64 KB can ask for 250 million commands.
+test "a load that's too large is refused without being expanded" with scenarios {
+  (bytes, message) = each(
+    (128, "loads/load-001.bin: it needs 228 bytes (the limit is 128)"),
+    (228, "load 1: it needs 50 call slots (the limit is 6)"),
+  )
+
+  with_tool(() => {
+    roomy = samples.dictionary_text.replace("call_slots 6", "call_slots 50")
+    write_file("dictionary", roomy.replace("bytes 128", "bytes 228"))
+    write_file("sequences", "sequence S\n" + "+0 CLOSE_SHUTTER\n".repeat(50))
+    write_file("week", "0 S\n".repeat(50))
+    expect run_command(build).exit_code == 0
+
+    write_file("dictionary", samples.dictionary_text.replace("bytes 128", "bytes {bytes}"))
+    expect run_command("check dictionary loads/load-001.bin") == refused(message)
+  })
+}
