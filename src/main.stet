@@ -20,6 +20,10 @@ claim before save_loads(_, saved) {
 
 claim never uses files except [files.read, save_loads]
 
+// A small file can stand for a huge timeline, so a load is only expanded if it fits the satellite.
+claim before report.timeline(known, load) { load.room().fits(known.limits) }
+claim before checker.expand(expanded) { checker.check_loads(loads: expanded) returned _ }
+
 // Loads are only said to have passed if those very loads did.
 claim before report.verdict(passed) { checker.check_loads(loads: passed) returned _ }
 

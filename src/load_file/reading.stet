@@ -16,6 +16,9 @@ pub fn Codec.decode(self, file: [u8]) -> Load {
     every event in result.schedule.timeline() { event.is_in_range(@dictionary) }
   }
 
+  // Values can take no bits, so even unpacking a file can cost the square of its size.
+  claim before Codec.decode_contents(_, _) { file.size <= @dictionary.limits.bytes }
+
   if not file.starts_with(magic) or file.size < frame_bytes { fail flaw("it isn't a load") }
   end = file.size - 4
   if file.be32(end) != crc.crc32(0, file[..end]) {
