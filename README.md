@@ -62,7 +62,7 @@ The activities, in any order. Each calls a sequence or one command:
 - A timeline has each step of each call exactly once, at the call's tick plus the step's time, with the step's constants and the call's values, and has nothing else. It's in order of tick, then of call, then of step.
 - Every command in a timeline has its arguments in the dictionary's ranges, whether it came from text or from a load. A parameter allows only what every argument that it fills allows. A number is never clamped, and storing it as a distance from the low end of its range loses nothing.
 - The splitter puts each activity whole into one load, in order, and cuts only where every earlier activity has finished. That proof stops before the loads are turned into bytes.
-- A file is read as a load only if its checksum is right and it has this dictionary's fingerprint.
+- A file is read as a load only if its checksum is right and it has this dictionary's fingerprint. It's only unpacked if it's within the byte limit, and its timeline is only printed if it's within all three limits.
 - A decoded load passes the check exactly when it's within all three limits, each command of its timeline finds the states that it needs, and the last leaves them all safe.
 - Several loads pass exactly when each does, they're consecutive loads of one build, and each one's last command is before the next one's first call. Every command of a load then runs before every command of any later one.
 - `check` gives its "Passed" verdict only for loads that passed. It gives its "exactly those requested" verdict only if those same loads expand to the activities' commands, arguments and ticks, in the same order.

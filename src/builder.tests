@@ -324,9 +324,12 @@ test "wherever a week is cut, its loads pass the check only if the model says th
   for _ in 0..400 {
     in_order = List.filled_by(6, _ => random_activity(edit rng)).sorted_by(each => each.beat)
     (codec, week) = mission(in_order, limits)
+
+    // This reads oversized files too.
+    (roomy, _) = mission(in_order, Room { ..limits, bytes: 999 })
     for cut in 1..6 {
       files = encode(codec, [week.schedule.portion(0, cut), week.schedule.portion(cut, 6)])
-      loads = files.map(file => codec.decode(file))
+      loads = files.map(file => roomy.decode(file))
       may_pass = model_may_stop(in_order, cut)
         and model_hazard(in_order) is none
         and model_fits(in_order[..cut], limits)

@@ -89,7 +89,13 @@ test "a load is refused if the commands have changed, but not if only the limits
     message: "it was built for a dictionary with other commands",
   }
 
-  expect Codec(dictionary.parse(lamp.replace("999", "5"))).decode(sample()) succeeds
+  expect Codec(dictionary.parse(lamp.replace("999", "43"))).decode(sample()) succeeds
+}
+
+test "a file that's one byte too large isn't unpacked" {
+  expect Codec(dictionary.parse(lamp.replace("999", "42"))).decode(sample()) fails Flaw {
+    message: "it needs 43 bytes (the limit is 42)",
+  }
 }
 
 test "a load's number has to be one of its build's" {

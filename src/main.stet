@@ -146,7 +146,10 @@ fn run_check(options: CheckOptions) {
   loads.sort_by(load => load.label.number)
 
   // The timeline comes before the verdict, since it shows how a bad load goes wrong.
-  for load in loads { Console.print(report.timeline(known, load)) }
+  for load in loads {
+    if load.room().fits(known.limits) { Console.print(report.timeline(known, load)) }
+  }
+
   {
     checker.check_loads(known, loads)
     if week is some(requested) {

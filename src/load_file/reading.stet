@@ -25,6 +25,9 @@ pub fn Codec.decode(self, file: [u8]) -> Load {
     fail flaw("it's damaged: the checksum is wrong")
   }
 
+  room = Room { sequence_slots: 0, call_slots: 0, bytes: file.size }
+  if not room.fits(@dictionary.limits) { fail flaw("it needs {room.excess(@dictionary.limits)}") }
+
   (label, schedule) = @decode_contents(file[magic.size..end]) catch cursor.Error(_) {
     fail flaw("a field is cut short or too large")
   }
