@@ -219,3 +219,17 @@ test "a load that's too large is refused without being expanded" with scenarios 
     expect run_command("check dictionary loads/load-001.bin") == refused(message)
   })
 }
+
+test "an option that's given twice is refused, so that no file is ignored" with scenarios {
+  (command, option) = each(
+    (check_both + " --activities short" + against_week, "--activities"),
+    (check_both + " --sequences lost" + against_week, "--sequences"),
+    (build + "2 --out loads3", "--out"),
+  )
+
+  with_tool(() => {
+    expect run_command(build).exit_code == 0
+    expect run_command(command)
+      == CommandResult { exit_code: 2, stderr: "satload: {option} was given twice (see --help)\n" }
+  })
+}
