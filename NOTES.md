@@ -25,5 +25,6 @@
 - A parameter that fills several arguments has to suit them all. If they have choices, they need the same list.
 - An activity that's listed twice runs twice.
 - Arguments are signed 64-bit numbers, ticks run from 0 to 2^63 - 1, and opcodes have 16 bits. Ticks are decimal, and other numbers may also be written as 0x1F.
+- An option that's given twice is refused.
 - The same inputs always give the same bytes.
 - The folder that holds `--out` has to exist.

@@ -168,7 +168,7 @@ fn report_error(exit_code: u8, message: Str) -> u8 {
 }
 
 fn main() -> u8 {
-  options = cli.read<Options>("satload") catch e { return cli.report(e) }
+  options = cli.read<Options>("satload", reject_repeats: true) catch e { return cli.report(e) }
   {
     match options.command {
       :build(build) => run_build(build)
