@@ -47,6 +47,16 @@ pub fn parse(text: Str, dictionary: Dictionary, take library: List<Sequence>) ->
     }
   }
 
+  // Activities that start at one tick keep the order of their lines.
+  claim if succeeds {
+    every i in 0..result.lines.size {
+      every j in 0..i {
+        result.schedule.calls[j].tick < result.schedule.calls[i].tick
+          or result.lines[j] < result.lines[i]
+      }
+    }
+  }
+
   var listed = List<(Call, Int)>()
   for line in source.lines(text) {
     listed.push((parse_call(line, dictionary, library), line.number))
