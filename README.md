@@ -59,6 +59,7 @@ The activities, in any order. Each calls a sequence or one command:
 
 **Proved, for every input.** The proofs cover runs that finish. They don't rule out a panic.
 - Each line of the activities becomes one call, with the tick, name and values that are written there, and there are no other calls. Calls at one tick keep the order of their lines.
+- Each line of a sequence becomes one step, in order, with the time, command, constants and parameters that are written there.
 - A timeline has each step of each call exactly once, at the call's tick plus the step's time, with the step's constants and the call's values, and has nothing else. It's in order of tick, then of call, then of step.
 - Every command in a timeline has its arguments in the dictionary's ranges, whether it came from text or from a load. A parameter allows only what every argument that it fills allows. A number is never clamped, and storing it as a distance from the low end of its range loses nothing.
 - The splitter puts each activity whole into one load, in order, and cuts only where every earlier activity has finished. That proof stops before the loads are turned into bytes.
@@ -72,7 +73,7 @@ The activities, in any order. Each calls a sequence or one command:
 
 **Only tested**
 - Splitting text into lines and words, and reading an argument's digits.
-- That the dictionary and the sequences are read as they're written, and that valid input is accepted.
+- That the dictionary is read as it's written, that each sequence gets the lines below its heading, and that valid input is accepted.
 - That a week is built whenever it can be split, in the fewest loads, and that each activity is still whole in its file. Generated weeks are compared with a model that tries every split, on a mission with two states, `needs`, and pairs of arguments and parameters. A week of 355,000 commands is compared with awk.
 - That several loads' timelines are joined in turn, each once. It's proved that joining them loses no command and invents none.
 - That the bytes and the fingerprint follow FORMAT.md, that the checksum notices a flipped bit or a cut, and that malformed files are refused.

@@ -78,6 +78,30 @@ pub fn use_parameter(edit parameters: List<Argument>, name: Str, argument: Argum
   position
 }
 
+// The operand is the constant or the $parameter that the word names.
+spec fn Operand.is_written(self, word: Str, argument: Argument, parameters: [Argument]) -> Bool {
+  match self {
+    :constant(value) => argument.value_of(word) == value
+    :parameter(at) => at < parameters.size and word.strip_prefix("$") == parameters[at].name
+  }
+}
+
+// The step has the time, the command and the operands that are written on the line.
+spec fn Step.is_written(self, line: Line, dictionary: Dictionary, parameters: [Argument]) -> Bool {
+  line.first.strip_prefix("+") is some(digits)
+    and digits.parse_digits(10) == @offset
+    and dictionary.commands.get(@command) is some(command)
+    and line.rest.first() == command.name
+    and @operands.size == command.arguments.size
+    and every i, argument in command.arguments {
+      any word in line.rest[1..] {
+        word.cut('=') is (name, some(value))
+          and name == argument.name
+          and @operands[i].is_written(value, argument, parameters)
+      }
+    }
+}
+
 pub fn parse(text: Str, dictionary: Dictionary) -> List<Sequence> {
   claim if succeeds {
     every sequence in result { sequence.is_in_range(dictionary) }
@@ -101,6 +125,13 @@ pub fn parse(text: Str, dictionary: Dictionary) -> List<Sequence> {
 
 fn parse_sequence(heading: Line, lines: [Line], dictionary: Dictionary) -> Sequence {
   claim if succeeds { result.is_in_range(dictionary) }
+
+  // Each line becomes one step, as it's written, and there are no others.
+  claim if succeeds {
+    heading.rest.first() == result.name
+      and result.steps.size == lines.size
+      and every i, step in result.steps { step.is_written(lines[i], dictionary, result.parameters) }
+  }
 
   if heading.first != "sequence" or heading.rest.is_empty() {
     fail heading.mistake("expected: sequence NAME PARAMETER...")
@@ -147,6 +178,8 @@ fn parse_step(
   claim if succeeds {
     result.is_in_range(dictionary, parameters) and only_narrows(parameters, old parameters)
   }
+
+  claim if succeeds { result.is_written(line, dictionary, parameters) }
 
   usage = line.mistake("expected: +TICKS COMMAND NAME=VALUE...")
   offset = parse_ticks(line.first.strip_prefix("+") else fail usage) else fail usage
