@@ -29,6 +29,25 @@ test "choices are matched to a state's values by name, whatever their order" {
   expect dictionary.commands[0].sets.get(0) is some(:by_choice(0, [1, 0]))
 }
 
+test "a command keeps every one of its needs and effects, in whatever order they're listed" {
+  var left: List<Text> = [
+    "sets lamp=$power",
+    "sets fan=on",
+    "sets door=shut",
+    "needs fan=off",
+    "needs door=open",
+  ]
+
+  var text = "state fan off on safe=off\nstate door shut open safe=shut\n" + start
+  while not left.is_empty() { text.add(left.remove(each(0..left.size)) + "\n") }
+  command = parse(text).commands[0]
+  expect command.sets.get(0) is some(:to(1))
+  expect command.sets.get(1) is some(:to(0))
+  expect command.sets.get(2) is some(:by_choice(0, [1, 0]))
+  expect command.needs.sorted_by(need => need.state)
+    == [Need { state: 0, value: 0 }, Need { state: 1, value: 1 }]
+}
+
 table Bad        | lines: Str                         | message: Str {
   keyword        | "comand X 1"                       | "expected limit, state, command, arg, needs or sets"
   limit_twice    | "limit bytes 5"                    | "limit bytes is given twice"
