@@ -98,6 +98,12 @@ test "a file that's one byte too large isn't unpacked" {
   }
 }
 
+// The checksum is from another program.
+test "the fingerprint covers every command, in order of opcode" {
+  known = dictionary.parse(lamp + "\ncommand FAN 10\narg speed -3..20\ncommand REST 2")
+  expect fingerprint(known) == 0x5275659d
+}
+
 test "a load's number has to be one of its build's" {
   number: u8 = each(0, 4)
   var file = copy sample()[..39]

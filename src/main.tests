@@ -187,7 +187,8 @@ test "an unsafe load's timeline is shown, and it fails" with scenarios {
 test "the check refuses a damaged load, and one from another build" with scenarios {
   with_tool(() => {
     expect run_command(build).exit_code == 0
-    write_file("week", samples.week_text.replace("ms=40", "ms=41"))
+    (from, to) = each(("ms=40", "ms=41"), ("kbps=512", "kbps=513"))  // in the first or last load
+    write_file("week", samples.week_text.replace(from, to))
     expect run_command(build + "2").exit_code == 0
     mixed = run_command("check dictionary loads/load-001.bin loads2/load-002.bin")
     expect CommandResult { ..mixed, stdout: "" }
