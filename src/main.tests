@@ -184,6 +184,22 @@ test "an unsafe load's timeline is shown, and it fails" with scenarios {
   })
 }
 
+test "the timeline shows every state that a command changes, and those left unsafe" with scenarios {
+  with_tool(() => {
+    expect run_command(build.replace("week", "short")).exit_code == 0
+    effect = "sets camera=$power"
+    write_file("dictionary", samples.dictionary_text.replace(effect, "{effect}\nsets heater=high"))
+    expect run_command("check dictionary loads/load-001.bin").stdout == """
+      load 1 of 1
+        7  CAMERA power=on   -> camera=on heater=high
+        9  CAMERA power=off  -> camera=off
+        ends UNSAFE: camera=off shutter=closed pointing=sun radio=off heater=high
+
+
+      """
+  })
+}
+
 test "the check refuses a damaged load, and one from another build" with scenarios {
   with_tool(() => {
     expect run_command(build).exit_code == 0
