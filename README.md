@@ -22,7 +22,7 @@ Packs a satellite's week of timed activities into binary loads that fit its slot
       …
       ends safe: camera=off shutter=closed pointing=sun radio=off heater=off
 
-The exit code is 1 if an input or a load is refused, and 2 for a wrong command line or a file that can't be read or written.
+The exit code is 1 if an input or a load is refused, and 2 for a wrong command line or a file that can't be read or written. It's 101 if standard output can't be written, or 141 for a closed pipe, and a build has saved its loads by then. A panic also gives 101.
 
 ## The inputs
 
@@ -77,5 +77,6 @@ The activities, in any order. Each calls a sequence or one command:
 - That a week is built whenever it can be split, in the fewest loads, and that each activity is still whole in its file. Generated weeks are compared with a model that tries every split, on a mission with two states, `needs`, and pairs of arguments and parameters. A week of 355,000 commands is compared with awk.
 - That several loads' timelines are joined in turn, each once. It's proved that joining them loses no command and invents none.
 - That the bytes and the fingerprint follow FORMAT.md, that the checksum notices a flipped bit or a cut, and that malformed files are refused.
+- That the saved files hold the bytes that were checked, and that two different builds get different ids.
 - That a kill, a power cut, a failing disk or a second build leaves all of a build's loads or none.
-- The words that are printed.
+- What's printed, including the timeline and its states, and the exit codes.

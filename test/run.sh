@@ -40,5 +40,11 @@ expect_exit 1 "$PROGRAM" build dictionary.txt sequences.txt wide.txt --out refus
 expect_text err "wide.txt:10: roll=31 isn't allowed"
 [ ! -e refused ]
 
+# Lost output isn't a success, though the loads are saved by then.
+without_output() { "$@" >&-; }
+expect_exit 101 without_output "$PROGRAM" build dictionary.txt sequences.txt week.txt --out unlisted
+diff -r loads unlisted
+expect_exit 101 without_output "$PROGRAM" check dictionary.txt loads/*
+
 expect_exit 0 "$PROGRAM" --help
 expect_text out usage
