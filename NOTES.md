@@ -5,6 +5,7 @@
 - **May the satellite run two commands at one tick?** Assumed yes, one after the other. The activity that started first goes first, then the one that's listed first, and a sequence's steps keep their order.
 - **What state does the week start in?** Assumed the safe state, since last week's last load ended there.
 - **Do commands take time?** Assumed not: a state changes at its command's tick. To cover a slow move, end its sequence with a later command.
+- **Should `check` pass part of a build?** Assumed yes, so that a load can be checked alone before it's sent. Without `--activities`, missing loads at the start or the end only show as "1 of 2 loads checked", and the exit code is 0.
 
 ## Rules that must always hold
 1. Every load leaves the equipment in its safe state, so nothing is left on if the next one never arrives.
@@ -24,7 +25,7 @@
 - A sequence can't call another, its steps are listed in order of time, and it has to use each of its parameters.
 - A parameter that fills several arguments has to suit them all. If they have choices, they need the same list.
 - An activity that's listed twice runs twice.
-- Arguments are signed 64-bit numbers, ticks run from 0 to 2^63 - 1, and opcodes have 16 bits. Ticks are decimal, and other numbers may also be written as 0x1F.
+- Arguments are signed 64-bit numbers, ticks run from 0 to 2^63 - 1, and opcodes have 16 bits. Ticks are decimal, and other numbers may also be written as 0x1F, with no sign.
 - An option that's given twice is refused.
 - The same inputs always give the same bytes.
-- The folder that holds `--out` has to exist.
+- The folder that holds `--out` has to exist. An empty `--out` is replaced by a new folder, so it can't be `.` or a link.
