@@ -1,11 +1,7 @@
 # Notes
 
 ## Open questions
-- **When are the ground contacts?** SPEC.md's inputs don't include them. So each load is filled as far as it safely can be, and the build prints the ticks that it covers. Nothing checks that there's a contact in time to send the next one.
-- **May the satellite run two commands at one tick?** Assumed yes, one after the other. The activity that started first goes first, then the one that's listed first, and a sequence's steps keep their order.
-- **What state does the week start in?** Assumed the safe state, since last week's last load ended there.
-- **Do commands take time?** Assumed not: a state changes at its command's tick. To cover a slow move, end its sequence with a later command.
-- **Should `check` pass part of a build?** Assumed yes, so that a load can be checked alone before it's sent. Without `--activities`, missing loads at the start or the end only show as "1 of 2 loads checked", and the exit code is 0.
+None.
 
 ## Rules that must always hold
 1. Every load leaves the equipment in its safe state, so nothing is left on if the next one never arrives.
@@ -15,11 +11,23 @@
 5. No activity is cut in two, and each load has finished before the next one starts.
 6. The check never passes a load that's damaged, unsafe, too large or made for other commands.
 7. A build gives me all of its loads or none, and never mixes them with older ones.
+8. Given contacts, no load is built or passed unless it can be sent whole in one contact, after the load before has finished and before its own first tick.
+9. If any safe split can be sent, my week is built, in the fewest loads.
+10. Contacts only change where the week is cut. Every rule above still holds.
 
 ## Other rules
+- The satellite may run two commands at one tick, one after the other. The activity that started first goes first, then the one that's listed first, and a sequence's steps keep their order.
+- The week starts in the safe state.
+- Commands take no time: a state changes at its command's tick. To cover a slow move, end its sequence with a later command.
+- Part of a build passes `check`. Without `--activities`, missing loads at the start or the end only show as "1 of 2 loads checked", and the exit code is 0. With `--contacts`, the part has to start at load 1.
 - A load may end only where every earlier activity has finished, the equipment is safe, and the next activity is at a later tick. An activity lasts from its call's tick to its last step.
 - If the activities between two such places don't fit in one load, the build stops. It never adds commands to make things safe, and never unrolls a sequence to save a slot.
 - The build also stops if the week ends unsafe, if a command's `needs` isn't met, or if there are no activities.
+- A load's first tick is that of its first call, even if that sequence's first command comes later. Sending has to end before it.
+- A week that's refused without contacts gets the same refusal with a valid contacts file, even if an earlier activity has no contact.
+- The activity that "no contact can carry" is the first after the longest start of the week that can be split and sent. That start ends where a load may end.
+- The contacts are read after the other files, and before the week or the loads are judged. So `check` prints no timeline if they have a mistake.
+- A contact that's listed twice counts twice, so it's its own backup.
 - Lines end with LF or CR LF. A character that only some editors show as a line break, such as a lone CR or U+2028, is refused in the middle of a line, even in a comment.
 - Only the first mistake is reported. A mistake in a sequence counts even if nothing calls it.
 - A sequence can't call another, its steps are listed in order of time, and it has to use each of its parameters.
