@@ -31,3 +31,39 @@ test mistake_in {
   "1 2 3A 3"           => "'3A' isn't a name: use a letter, then letters, digits or _"
   "1 2 A 3 #\r4 5 B 6" => "U+000D may look like the end of a line: use LF or CR LF"
 }
+
+// Says how 10 bytes are sent between two loads.
+fn sending(text: Str, previous_end: Ticks?, next_start: Ticks) -> Text {
+  chosen = choose(parse(text), Gap.between(previous_end, next_start), 10) else return "none"
+  "{chosen.station} {chosen.from}..{chosen.to} +{chosen.backups}"
+}
+
+test "sending takes whole ticks in one contact" {
+  expect sending("5 8 A 3", none, 99) == "A 5..8 +0"
+  expect sending("5 7 A 3", none, 99) == "none"
+  expect sending("5 5 A 10", none, 99) == "A 5..5 +0"
+  expect sending("5 6 A 3\n7 8 A 3", none, 99) == "none"
+  expect sending("", none, 99) == "none"
+}
+
+test "sending shares no tick with either load" {
+  expect sending("0 99 A 3", 20, 25) == "A 21..24 +0"
+  expect sending("0 99 A 3", 20, 24) == "none"
+  expect sending("0 99 A 99", 20, 21) == "none"
+  expect sending("0 99 A 99", none, 1) == "A 0..0 +0"
+  expect sending("0 99 A 99", none, 0) == "none"
+}
+
+test "the contact that ends soonest is used, then the first listed, and others are backups" {
+  expect sending("0 99 SLOW 1\n7 99 FAST 5\n0 8 SHORT 1", none, 99) == "FAST 7..8 +1"
+  expect sending("8 99 FAST 5\n0 99 SLOW 1", none, 99) == "FAST 8..9 +1"
+  expect sending("0 99 SLOW 1\n8 99 FAST 5\n8 99 FAST 5", none, 99) == "SLOW 0..9 +2"
+}
+
+test "the largest ticks and rates don't overflow" {
+  top = Int.max_value()
+  expect sending("0 {top} A {top}", none, top) == "A 0..0 +0"
+  expect sending("{top - 10} {top} A 1", 0, top) == "A {top - 10}..{top - 1} +0"
+  expect sending("{top - 1} {top} A 1", 0, top) == "none"
+  expect sending("{top} {top} A {top}", none, 0) == "none"
+}
