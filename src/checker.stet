@@ -1,4 +1,5 @@
 // Judges loads by what their files hold, with no help from the code that split them.
+import ./contacts { Contact, Gap, Sending, choose }
 import ./dictionary { Dictionary, Room }
 import ./equipment { Hazard, ends_safe, meets_needs }
 import ./load_file { Flaw, Load }
@@ -95,6 +96,23 @@ pub fn check_loads(dictionary: Dictionary, loads: [Load]) {
 
     check_handover(loads[i - 1], loads[i])
   }
+}
+
+// Returns how each load is sent. The loads have already passed `check_loads`.
+pub fn check_sending(contacts: [Contact], loads: [Load]) -> List<Sending> {
+  if loads[0].label.number != 1 {
+    fail Flaw { message: "--contacts needs the loads from load 1 on" }
+  }
+
+  var sendings = List<Sending>()
+  for at, load in loads {
+    previous_end = if at > 0 { loads[at - 1].schedule.last_tick() } else { none }
+    sending = choose(contacts, Gap.between(previous_end, load.schedule.first_tick()), load.bytes)
+      else fail Flaw { message: "no contact can carry load {load.label.number}" }
+    sendings.push(sending)
+  }
+
+  sendings
 }
 
 fn flaw(load: Load, message: Str) -> Flaw {

@@ -7,6 +7,7 @@ import system
 import ./activities { Week }
 import ./builder { Build }
 import ./checker
+import ./contacts { Contact, Sending }
 import ./dictionary { Dictionary }
 import ./load_file { Codec, Flaw, Load }
 import ./report
@@ -53,6 +54,7 @@ data CheckOptions {
   loads: LoadFiles,
   sequences: cli.File?,   // the sequences that the activities use
   activities: cli.File?,  // also check that the loads run exactly these activities
+  contacts: cli.File?,    // also check that these ground contacts can carry the loads
 } where (sequences is none) == (activities is none), "--sequences and --activities go together"
 
 type LoadFiles = List<cli.File> where it.size > 0
@@ -90,6 +92,10 @@ fn read_codec(file: cli.File) -> Codec { Codec(parse_file(file, text => dictiona
 fn read_week(known: Dictionary, sequences_file: cli.File, activities_file: cli.File) -> Week {
   library = parse_file(sequences_file, text => sequences.parse(text, known))
   parse_file(activities_file, text => activities.parse(text, known, library))
+}
+
+fn read_contacts(file: cli.File?) -> List<Contact>? {
+  parse_file(try file, text => contacts.parse(text))
 }
 
 // The folder appears whole or not at all, and never replaces one that has anything in it.
@@ -144,23 +150,28 @@ fn run_check(options: CheckOptions) {
 
   var loads = options.loads.map(file => read_load(codec, file))
   loads.sort_by(load => load.label.number)
+  ground = read_contacts(options.contacts)
 
   // The timeline comes before the verdict, since it shows how a bad load goes wrong.
   for load in loads {
     if load.room().fits(known.limits) { Console.print(report.timeline(known, load)) }
   }
 
+  var sendings: List<Sending>? = none
   {
     checker.check_loads(known, loads)
     if week is some(requested) {
       checker.check_request(known, checker.expand(loads), requested.schedule.timeline())
     }
+
+    if ground is some(listed) { sendings = checker.check_sending(listed, loads) }
   } catch Flaw { message } {
     fail Failure.refused(message)
   }
 
   Console.print(report.verdict(loads))
   if week is not none { Console.print(report.request_verdict()) }
+  if sendings is some(plan) { Console.print(report.sending_verdict(plan)) }
 }
 
 fn report_error(exit_code: u8, message: Str) -> u8 {

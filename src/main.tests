@@ -241,6 +241,7 @@ test "an option that's given twice is refused, so that no file is ignored" with 
   (command, option) = each(
     (check_both + " --activities short" + against_week, "--activities"),
     (check_both + " --sequences lost" + against_week, "--sequences"),
+    (check_both + by_contacts + by_contacts, "--contacts"),
     (build + "2 --out loads3", "--out"),
   )
 
@@ -248,5 +249,140 @@ test "an option that's given twice is refused, so that no file is ignored" with 
     expect run_command(build).exit_code == 0
     expect run_command(command)
       == CommandResult { exit_code: 2, stderr: "satload: {option} was given twice (see --help)\n" }
+  })
+}
+
+// The rest use a smaller mission, whose loads take 42, 47 or 52 bytes for one to three snapshots.
+const camera_dictionary = """
+  limit sequence_slots 1
+  limit call_slots 3
+  limit bytes 128
+  state camera off on safe=off
+  command CAMERA 0x20
+    arg power off on
+    sets camera=$power
+  command EXPOSE 0x23
+    arg ms 1..5000
+    needs camera=on
+  """
+
+const camera_sequences = """
+  sequence SNAP ms
+    +0 CAMERA power=on
+    +60 EXPOSE ms=$ms
+    +70 CAMERA power=off
+  """
+
+const by_contacts = " --contacts contacts"
+const three_contacts = """
+  # first, last, station, bytes per tick
+  2500 2600 TROLL 2
+  300 400 TROLL 2
+  100 200 KIRUNA 4
+  """
+
+fn snapshots(count: Size) -> Text {
+  List.filled_by(count, at => "{1000 * (at + 1)} SNAP ms={10 * (at + 1)}\n").join("")
+}
+
+fn with_camera(week: Str, ground: Str, scene: fn()) {
+  with_tool(() => {
+    write_file("dictionary", camera_dictionary)
+    write_file("sequences", camera_sequences)
+    write_file("week", week)
+    write_file("contacts", ground)
+    scene()
+  })
+}
+
+// Builds two loads of two snapshots each, with no regard to contacts.
+fn with_two_loads(ground: Str, scene: fn()) {
+  with_camera(snapshots(4), ground, () => {
+    write_file("pairs", camera_dictionary.replace("call_slots 3", "call_slots 2"))
+    expect run_command(build.replace("dictionary", "pairs")).exit_code == 0
+    scene()
+  })
+}
+
+const first_timeline = """
+  load 1 of 2
+    1000  CAMERA power=on   -> camera=on
+    1060  EXPOSE ms=10
+    1070  CAMERA power=off  -> camera=off
+    2000  CAMERA power=on   -> camera=on
+    2060  EXPOSE ms=20
+    2070  CAMERA power=off  -> camera=off
+    ends safe: camera=off
+
+
+  """
+
+const second_timeline = """
+  load 2 of 2
+    3000  CAMERA power=on   -> camera=on
+    3060  EXPOSE ms=30
+    3070  CAMERA power=off  -> camera=off
+    4000  CAMERA power=on   -> camera=on
+    4060  EXPOSE ms=40
+    4070  CAMERA power=off  -> camera=off
+    ends safe: camera=off
+
+
+  """
+
+test "the check says how to send each load, after its verdicts" with scenarios {
+  (options, request_verdict) =
+    each(("", ""), (against_week, "The commands and ticks are exactly those requested.\n"))
+
+  with_two_loads(three_contacts, () => {
+    expect run_command(check_both + options + by_contacts) == CommandResult {
+      stdout: first_timeline
+        + second_timeline
+        + "Passed: 2 of 2 loads checked, each within the limits and ending safe.\n"
+        + request_verdict
+        + "load 1: send by KIRUNA from tick 100 to 111\n"
+        + "load 2: send by TROLL from tick 2500 to 2523\n",
+    }
+  })
+}
+
+test "the check names the first load that can't be sent, and gives no verdict" with scenarios {
+  (ground, number) = each(("100 200 KIRUNA 4\n1900 2093 TROLL 2", 2), ("", 1))
+  with_two_loads(ground, () => {
+    expect run_command(check_both + by_contacts) == CommandResult {
+      ..refused("no contact can carry load {number}"),
+      stdout: first_timeline + second_timeline,
+    }
+  })
+}
+
+test "with contacts, part of a build passes only if it starts at load 1" with scenarios {
+  with_two_loads(three_contacts, () => {
+    expect run_command("check dictionary loads/load-001.bin" + by_contacts) == CommandResult {
+      stdout: first_timeline
+        + "Passed: 1 of 2 loads checked, each within the limits and ending safe.\n"
+        + "load 1: send by KIRUNA from tick 100 to 111\n",
+    }
+
+    expect run_command("check dictionary loads/load-002.bin" + by_contacts) == CommandResult {
+      ..refused("--contacts needs the loads from load 1 on"),
+      stdout: second_timeline,
+    }
+  })
+}
+
+test "the check's other failures come before those of sending" with scenarios {
+  command =
+    "check dictionary loads/load-002.bin" + each(" loads/load-002.bin", against_week, " week")
+  with_two_loads("", () => {
+    without = run_command(command)
+    expect without.exit_code == 1 and run_command(command + by_contacts) == without
+  })
+}
+
+test "a mistake in the contacts stops the check" with scenarios {
+  with_two_loads("100 200 KIRUNA 0", () => {
+    expect run_command(check_both + by_contacts)
+      == refused("contacts:1: a rate can't be below 1 byte per tick")
   })
 }

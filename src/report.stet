@@ -1,5 +1,6 @@
 // What the commands print.
 import unicode
+import ./contacts { Sending }
 import ./dictionary { Dictionary, Room }
 import ./equipment { Equipment }
 import ./load_file { Load }
@@ -52,3 +53,13 @@ pub fn verdict(loads: [Load]) -> Text {
 }
 
 pub fn request_verdict() -> Text { "The commands and ticks are exactly those requested." }
+
+// Says how to send each load, from load 1 on.
+pub fn sending_verdict(sendings: [Sending]) -> Text {
+  var lines = List<Text>()
+  for at, sending in sendings {
+    lines.push("load {at + 1}: send by {sending.station} from tick {sending.from} to {sending.to}")
+  }
+
+  lines.join("\n")
+}

@@ -1,4 +1,4 @@
-// What the operators' three text files share: lines of words, comments, names and numbers.
+// What the operators' text files share: lines of words, comments, names and numbers.
 import unicode
 
 // Why an input is refused. A mistake with no line is about the whole file.
