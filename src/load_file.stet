@@ -1,4 +1,4 @@
-// Writes and reads the binary loads that FORMAT.md describes.
+// Writes, reads and measures the binary loads that FORMAT.md describes.
 import crc
 import cursor { Cursor }
 import leb128
@@ -8,7 +8,7 @@ import ./dictionary { Dictionary, Room }
 import ./schedule { Call, Schedule, Target, commands_stay_in_range }
 import ./sequences { Operand, Sequence, Step, Ticks, only_narrows }
 
-part load_file/reading, load_file/writing
+part load_file/measuring, load_file/reading, load_file/writing
 
 const magic = "SAT1"
 

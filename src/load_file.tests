@@ -1,4 +1,5 @@
 import codec as hex_codec
+import random
 import ./activities
 
 const lamp = """
@@ -163,5 +164,69 @@ test "whatever a body holds, what's accepted is in range" (changes: List<(u8, u8
     body[Int(at) % body.size] = byte
     load = codec.decode(codec.frame(label, body)) catch _ { continue }
     expect load.schedule.timeline().all(event => event.values is [0..=1, 1..=9])
+  }
+}
+
+// These opcodes take one, two and three bytes in a call, and the values take 0, 3 and 64 bits.
+const widths = """
+  command FIXED 63
+    arg n 5..5
+  command NARROW 64
+    arg n 0..7
+  command WIDE 65535
+    arg n -9223372036854775808..9223372036854775807
+  """
+
+// Sequences whose entries differ in size. Each has one parameter, and up to three constants.
+fn varied_sequences(known: Dictionary, count: Size) -> List<Sequence> {
+  List.filled_by(count, at => {
+    command = 1 + at % 3
+    steps = List.filled_by(1 + at % 4, index => {
+      operand: Operand = if index == 0 { :parameter(0) } else { :constant(5) }
+      Step { offset: index * at, command, operands: [operand] }
+    })
+
+    Sequence("S{at}", known.commands[command].arguments, steps)
+  })
+}
+
+fn expect_exact(edit meter: Meter, start: Size, end: Size) {
+  load = meter.week.portion(start, end)
+  bytes = frame_bytes + encode_body(meter.dictionary, load).size
+  expect meter.room(start, end) == load.room(bytes)
+}
+
+test "the meter agrees with the encoder, however its ends move" {
+  known = dictionary.parse(lamp + "\n" + widths)
+  library = varied_sequences(known, each(1, 5, 70, 200))
+  var rng = random.new(1), calls = List<Call>(), tick = 0
+  for _ in 0..400 {
+    tick += 128.pow(rng.below(8)) - rng.below(2)
+    target: Target = if rng.below(4) == 0 {
+      :command(1 + rng.below(3))
+    } else {
+      :sequence(rng.below(library.size))
+    }
+
+    calls.push(Call { tick, target, values: [5] })
+  }
+
+  week = Schedule(library, calls)
+  var meter = Meter(known, week)
+  expect_exact(edit meter, 0, 400)
+  for _ in 0..500 {
+    start = rng.below(400)
+    expect_exact(edit meter, start, start + 1 + rng.below(400 - start))
+  }
+}
+
+test "the meter agrees with the encoder where a slot takes a third byte" {
+  known = dictionary.parse(lamp + "\n" + widths)
+  calls =
+    List.filled_by(9000, at => Call { tick: at, target: :sequence(at * 7 % 8200), values: [5] })
+  week = Schedule(varied_sequences(known, 8200), calls)
+  var meter = Meter(known, week)
+  for (start, end) in [(0, 8192), (0, 8193), (0, 9000), (805, 9000), (3, 8197), (4000, 4100)] {
+    expect_exact(edit meter, start, end)
   }
 }

@@ -14,7 +14,8 @@ pub fn Codec.frame(self, label: Label, body: [u8]) -> List<u8> {
   file
 }
 
-// Returns the packed arguments, the sequence table and the timed calls.
+// Returns the packed arguments, the sequence table and the timed calls. `Meter` works out
+// their size by itself, so change the two together.
 pub fn encode_body(dictionary: Dictionary, schedule: Schedule) -> List<u8> {
   var writer = Writer { dictionary, packed: bits.Writer(), tables: [] }
   writer.number(schedule.sequences.size)
