@@ -1,18 +1,19 @@
 // Turns the week into load files. The splitter proposes them, and the checker decides.
 import crc
 import ./activities { Week }
-import ./checker { check_loads, expand, runs_before, same_commands }
+import ./checker { check_loads, check_sending, expand, runs_before, same_commands }
+import ./contacts { Contact, Sending }
 import ./dictionary { Dictionary }
 import ./equipment { Hazard, ends_safe }
 import ./load_file { Codec, Flaw, Label, Load }
 import ./schedule { Schedule }
 import ./source { Mistake }
-import ./splitting { NoSafeStop }
+import ./splitting { NoContact, NoSafeStop }
 
-// The files in order, and what each reads back as.
-pub data Build { files: List<List<u8>>, loads: List<Load> }
+// The files in order, what each reads back as, and how each is sent if contacts were given.
+pub data Build { files: List<List<u8>>, loads: List<Load>, sendings: List<Sending>? }
 
-pub fn build(codec: Codec, week: Week) -> Build {
+pub fn build(codec: Codec, week: Week, contacts: List<Contact>? = none) -> Build {
   claim if succeeds {
     result.files.size == result.loads.size
       and every i in 0..result.files.size { codec.decode(result.files[i]) == result.loads[i] }
@@ -59,8 +60,17 @@ pub fn build(codec: Codec, week: Week) -> Build {
     fail Mistake { line: week.lines[call], message }
   }
 
-  portions = splitting.split(dictionary, week.schedule, requested) catch stretch {
+  // This comes first, so that a week that no contacts could help is refused for its own fault.
+  var portions = splitting.split(dictionary, week.schedule, requested) catch stretch {
     fail too_large(dictionary, week, stretch)
+  }
+
+  if contacts is some(listed) {
+    portions = splitting.split_for_contacts(
+      dictionary, week.schedule, requested, listed,
+    ) catch stuck {
+      fail unsendable(week, stuck)
+    }
   }
 
   files = encode(codec, portions)
@@ -68,7 +78,7 @@ pub fn build(codec: Codec, week: Week) -> Build {
     loads = files.map(file => codec.decode(file))
     check_loads(dictionary, loads)
     checker.check_request(dictionary, expand(loads), requested)
-    Build { files, loads }
+    Build { sendings: contacts.map(listed => check_sending(listed, loads)), files, loads }
   } catch Flaw { message } {
     panic("the loads failed their own check: {message}")
   }
@@ -93,5 +103,13 @@ fn too_large(dictionary: Dictionary, week: Week, stretch: NoSafeStop) -> Mistake
     line: week.lines[stretch.start],
     message: "there's no safe place to stop from tick {calls.first_tick()} to {calls.last_tick()},"
       + " and that stretch needs {room.excess(dictionary.limits)}",
+  }
+}
+
+fn unsendable(week: Week, stuck: NoContact) -> Mistake {
+  tick = week.schedule.calls[stuck.position].tick
+  Mistake {
+    line: week.lines[stuck.position],
+    message: "no contact can carry the activity at tick {tick}",
   }
 }

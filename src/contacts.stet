@@ -64,3 +64,10 @@ pub fn choose(contacts: [Contact], gap: Gap, bytes: Size) -> Sending? {
   contact = contacts[chosen]
   Sending { station: contact.station, from: contact.earliest_start(gap), to, backups: able - 1 }
 }
+
+// The size of the largest load that can be sent in the gap.
+pub fn capacity(contacts: [Contact], gap: Gap) -> i128 {
+  var most: i128 = 0
+  for contact in contacts { most = max(most, contact.capacity(gap)) }
+  most
+}

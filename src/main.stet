@@ -46,7 +46,8 @@ data BuildOptions {
   dictionary: cli.File,
   sequences: cli.File,
   activities: cli.File,
-  out: cli.File,  // the folder for the loads, which has to be new or empty
+  out: cli.File,        // the folder for the loads, which has to be new or empty
+  contacts: cli.File?,  // split the week so that these ground contacts can carry the loads
 }
 
 data CheckOptions {
@@ -121,9 +122,13 @@ fn save_loads(folder: Path, built: Build) {
 fn run_build(options: BuildOptions) {
   codec = read_codec(options.dictionary)
   week = read_week(codec.dictionary, options.sequences, options.activities)
-  built = builder.build(codec, week) catch mistake { fail refusal(options.activities, mistake) }
+  ground = read_contacts(options.contacts)
+  built = builder.build(codec, week, ground) catch mistake {
+    fail refusal(options.activities, mistake)
+  }
+
   save_loads(options.out.path(), built)
-  Console.print(report.summary(codec.dictionary.limits, built.loads).trim_end())
+  Console.print(report.summary(codec.dictionary.limits, built.loads, built.sendings).trim_end())
 }
 
 fn read_load(codec: Codec, file: cli.File) -> Load {

@@ -5,8 +5,9 @@ import ./dictionary { Dictionary, Room }
 import ./equipment { Equipment }
 import ./load_file { Load }
 
-// Lists the ticks that each load covers, and how much of the satellite's room it takes.
-pub fn summary(limits: Room, loads: [Load]) -> Text {
+// Lists the ticks that each load covers, how much of the satellite's room it takes, and how it's
+// sent if contacts were given.
+pub fn summary(limits: Room, loads: [Load], sendings: List<Sending>?) -> Text {
   var rows: List<List<Text>> = [["file", "first tick", "last tick", "sequences", "calls", "bytes"]]
   for load in loads {
     room = load.room()
@@ -20,7 +21,25 @@ pub fn summary(limits: Room, loads: [Load]) -> Text {
     ])
   }
 
-  unicode.format_table(rows, [:left, :right, :right, :right, :right, :right])
+  if sendings is some(plan) {
+    rows[0].append(["station", "send from", "send to", "backups"])
+    for at, sending in plan {
+      rows[at + 1].append([sending.station, "{sending.from}", "{sending.to}", "{sending.backups}"])
+    }
+  }
+
+  unicode.format_table(rows, [
+    :left,
+    :right,
+    :right,
+    :right,
+    :right,
+    :right,
+    :left,
+    :right,
+    :right,
+    :right,
+  ])
 }
 
 // Lists a load's commands, each with the states that it changes, and then the states at its end.

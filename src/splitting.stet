@@ -1,11 +1,16 @@
 // Chooses where one load ends and the next begins. A position is a count of the calls before it.
+import ./contacts { Contact, Gap, capacity }
 import ./dictionary { Dictionary, Room }
 import ./equipment { Equipment, ends_safe }
-import ./load_file
+import ./load_file { Meter }
+import ./route { Stranded }
 import ./schedule { Event, Schedule, in_tick_order }
 
 // The calls in `start..end` don't fit in one load, and it isn't safe to stop among them.
 pub data NoSafeStop { start: Size, end: Size }
+
+// The calls before this position are the longest start of the week that can be split and sent.
+pub data NoContact { position: Size }
 
 spec fn is_safe_before(dictionary: Dictionary, events: [Event], tick: Int) -> Bool {
   ends_safe(dictionary, events[..events.count(event => event.tick < tick)])
@@ -105,4 +110,35 @@ fn furthest_stop(dictionary: Dictionary, week: Schedule, stops: [Size]) -> Int {
   }
 
   reached
+}
+
+// Splits the week at safe stops, into the fewest loads that the contacts can carry.
+pub fn split_for_contacts(
+  dictionary: Dictionary,
+  week: Schedule,
+  events: [Event],
+  contacts: [Contact],
+) -> List<Schedule> {
+  proved require in_tick_order(events)
+
+  stops: List<Size> = [0] + safe_stops(dictionary, week, events) + [week.calls.size]
+  last = stops.size - 1
+  capacities = List.filled_by(last, at => capacity(contacts, gap_at(week, stops, at)))
+  var meter = Meter(dictionary, week)
+  chosen = route.best(last, (from, to) => {
+    room = meter.room(stops[from], stops[to])
+    room.fits(dictionary.limits) and room.bytes <= capacities[from]
+  }) catch Stranded { stop } {
+    fail NoContact { position: stops[stop] }
+  }
+
+  List.filled_by(chosen.size - 1, at => week.portion(stops[chosen[at]], stops[chosen[at + 1]]))
+}
+
+// Returns when a load that starts at this stop can be sent. That doesn't depend on where the load
+// before it starts, since its last command is always after the previous stop.
+fn gap_at(week: Schedule, stops: [Size], at: Size) -> Gap {
+  earlier = week.calls[stops[max(at - 1, 0)]..stops[at]]
+  previous_end = earlier.map(call => call.last_tick(week.sequences)).max()
+  Gap.between(previous_end, week.calls[stops[at]].tick)
 }
