@@ -203,7 +203,7 @@ fn model_may_stop(week: [Activity], at: Int) -> Bool {
     and (at == week.size or model_runs(week[..at]).all(run => run.tick < week[at].tick()))
 }
 
-fn model_fits(load: [Activity], limits: Room) -> Bool {
+fn model_room(load: [Activity]) -> Room {
   slots = Kind.all.filter(kind => kind.table_bytes > 0 and load.any(each => each.kind == kind))
   bits = slots.sum(kind => kind.table_bits) + load.sum(activity => activity.kind.bits)
   var bytes = 24 + 3 + bits.ceil_div(8) + slots.sum(kind => kind.table_bytes), previous = 0
@@ -212,7 +212,14 @@ fn model_fits(load: [Activity], limits: Room) -> Bool {
     previous = activity.tick()
   }
 
-  slots.size <= limits.sequence_slots and load.size <= limits.call_slots and bytes <= limits.bytes
+  Room { sequence_slots: slots.size, call_slots: load.size, bytes }
+}
+
+fn model_fits(load: [Activity], limits: Room) -> Bool {
+  room = model_room(load)
+  room.sequence_slots <= limits.sequence_slots
+    and room.call_slots <= limits.call_slots
+    and room.bytes <= limits.bytes
 }
 
 // Tries every way to split the week.
@@ -344,4 +351,107 @@ test "wherever a week is cut, its loads pass the check only if the model says th
   }
 
   expect 100 <= passed <= 1000
+}
+
+// Sends the activities in `start..end` through each contact, a tick at a time.
+fn model_sending(week: [Activity], start: Int, end: Int, ground: [Contact]) -> Sending? {
+  earlier = model_runs(week[..start])
+  bytes = model_room(week[start..end]).bytes
+  var ways = List<Sending>()
+  for contact in ground {
+    var ticks = List<sequences.Ticks>()
+    for tick in contact.first..=contact.last {
+      if tick >= week[start].tick() or earlier.any(run => run.tick >= tick) { continue }
+      ticks.push(tick)
+      if ticks.size * contact.rate >= bytes {
+        ways.push(Sending { station: contact.station, from: ticks[0], to: tick, backups: 0 })
+        break
+      }
+    }
+  }
+
+  ways.sort_by(way => way.to)
+  soonest = try ways.first()
+  Sending { ..soonest, backups: ways.size - 1 }
+}
+
+// A start of the week that's split into loads, with how many activities each has.
+type Split { counts: List<Int>, sendings: List<Sending> }
+
+// Returns every split that can be sent, of every start of the week.
+fn model_splits(week: [Activity], limits: Room, ground: [Contact]) -> List<Split> {
+  var splits: List<Split> = [Split { counts: [], sendings: [] }]
+  for end in 1..=week.size {
+    if not model_may_stop(week, end) { continue }
+    for start in 0..end {
+      if not model_fits(week[start..end], limits) { continue }
+      sending = model_sending(week, start, end, ground) else continue
+      earlier = splits.filter(split => split.counts.sum() == start)
+      for Split { counts, sendings } in earlier {
+        splits.push(Split { counts: counts + [end - start], sendings: sendings + [sending] })
+      }
+    }
+  }
+
+  splits
+}
+
+// What the contacts do to a week's build.
+type Change = same_refusal | no_first_load | no_later_load | same_cuts | other_cuts | more_loads
+
+fn compare_with_contacts(listed: [Activity], limits: Room, ground: List<Contact>) -> Change {
+  (codec, week) = mission(listed, limits)
+  without = build(codec, week) catch mistake {
+    expect build(codec, week, ground) fails Mistake { line, message }
+      and Mistake { line, message } == mistake
+    return :same_refusal
+  }
+
+  in_order = listed.sorted_by(activity => activity.beat)
+  splits = model_splits(in_order, limits, ground)
+  best = splits.max_by(split => (split.counts.sum(), -split.counts.size, split.counts[..]))
+    else panic("the empty start can always be sent")
+  if in_order.get(best.counts.sum()) is some(stuck) {
+    position = listed.find(stuck) else panic("it was listed")
+    expect build(codec, week, ground) fails Mistake { line, message }
+      and line == position + 1
+      and message == "no contact can carry the activity at tick {stuck.tick()}"
+    return if best.counts.is_empty() { :no_first_load } else { :no_later_load }
+  }
+
+  built = build(codec, week, ground)
+  expect built.loads.map(load => load.schedule.calls.size) == best.counts
+  expect built.sendings == best.sendings
+  expect expand(built.loads).map(event => "{event.tick} {event.show(codec.dictionary)}")
+    == model_runs(in_order).map(run => run.line())
+
+  if built.files.size > without.files.size { return :more_loads }
+  if without.loads.map(load => load.schedule.calls.size) != best.counts { return :other_cuts }
+  expect built.files == without.files
+  :same_cuts
+}
+
+fn random_contact(edit rng: random.Rng, station: Str) -> Contact {
+  first = rng.below(2) * rng.below(400)
+  Contact { first, last: first + rng.below(500), station, rate: 1 + rng.below(3) }
+}
+
+test "agrees with the model on weeks with contacts, whatever they do to the build" {
+  harmless = [Kind.mark, Kind.flash, Kind.echo, Kind.swap, Kind.cycle]
+  var rng = random.new(3), changes = List<Change>()
+  for _ in 0..2000 {
+    // Only one activity may be a hazard, so that most weeks get as far as the contacts.
+    var week = List.filled_by(8, _ => random_activity(edit rng))
+    for at in 1..week.size { week[at].kind = harmless[rng.below(harmless.size)] }
+    limits = Room {
+      sequence_slots: 2 + rng.below(3),
+      call_slots: 3 + rng.below(6),
+      bytes: 55 + rng.below(50),
+    }
+
+    ground = List.filled_by(rng.below(8), at => random_contact(edit rng, "S{at}"))
+    changes.push(compare_with_contacts(week, limits, ground))
+  }
+
+  for kind in Change.all { expect changes.count(change => change == kind) >= 50 }
 }
