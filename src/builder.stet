@@ -1,7 +1,7 @@
 // Turns the week into load files. The splitter proposes them, and the checker decides.
 import crc
 import ./activities { Week }
-import ./checker { check_loads, check_sending, expand, runs_before, same_commands }
+import ./checker { arrives_in_time, check_loads, check_sending, expand, runs_before, same_commands }
 import ./contacts { Contact, Sending }
 import ./dictionary { Dictionary }
 import ./equipment { Hazard, ends_safe }
@@ -52,6 +52,17 @@ pub fn build(codec: Codec, week: Week, contacts: List<Contact>? = none) -> Build
   // No file overflows the satellite's memory.
   claim if succeeds {
     every file in result.files { file.size <= codec.dictionary.limits.bytes }
+  }
+
+  // Given contacts, every load can be on board in time, without disturbing the one before.
+  claim if succeeds and contacts is some(listed) {
+    result.sendings is some(plan)
+      and plan.size == result.loads.size
+      and every at, sending in plan { arrives_in_time(listed, result.loads, at, sending) }
+  }
+
+  claim if succeeds and contacts is some(listed) {
+    result.sendings == check_sending(listed, result.loads)
   }
 
   dictionary = codec.dictionary

@@ -98,21 +98,62 @@ pub fn check_loads(dictionary: Dictionary, loads: [Load]) {
   }
 }
 
+// The whole load arrives in one contact, when no earlier load is running and it isn't yet due.
+pub spec fn arrives_in_time(contacts: [Contact], loads: [Load], at: Int, sending: Sending) -> Bool {
+  load = loads.get(at) else return false
+  any contact in contacts {
+    contact.station == sending.station
+      and contact.first <= sending.from
+      and sending.to <= contact.last
+      and (sending.to - sending.from + 1) * contact.rate >= load.bytes
+  }
+    and every i in 0..at { loads[i].schedule.ends_before(sending.from) }
+    and every call in load.schedule.calls { sending.to < call.tick }
+}
+
 // Returns how each load is sent. The loads have already passed `check_loads`.
 pub fn check_sending(contacts: [Contact], loads: [Load]) -> List<Sending> {
+  claim succeeds
+    == (loads[0].label.number == 1 and every at, load in loads {
+      any contact in contacts { contact.can_carry(gap_before(loads, at), load.bytes) }
+    })
+
+  claim if succeeds {
+    result.size == loads.size and every at, load in loads {
+      choose(contacts, gap_before(loads, at), load.bytes) == result[at]
+    }
+  }
+
+  claim if succeeds {
+    every at, sending in result { arrives_in_time(contacts, loads, at, sending) }
+  }
+
   if loads[0].label.number != 1 {
     fail Flaw { message: "--contacts needs the loads from load 1 on" }
   }
 
   var sendings = List<Sending>()
   for at, load in loads {
-    previous_end = if at > 0 { loads[at - 1].schedule.last_tick() } else { none }
-    sending = choose(contacts, Gap.between(previous_end, load.schedule.first_tick()), load.bytes)
+    invariant sendings.size == at
+      and every i in 0..at { arrives_in_time(contacts, loads, i, sendings[i]) }
+
+    sending = choose(contacts, gap_before(loads, at), load.bytes)
       else fail Flaw { message: "no contact can carry load {load.label.number}" }
+    prove if at > 0 { sendings[at - 1].from <= sending.from }
+    prove every i in 0..at { loads[i].schedule.ends_before(sending.from) }
+    prove arrives_in_time(contacts, loads, at, sending)
     sendings.push(sending)
   }
 
   sendings
+}
+
+fn gap_before(loads: [Load], at: Size) -> Gap {
+  claim result.first == if at > 0 { loads[at - 1].schedule.last_tick() + 1 } else { 0 }
+  claim result.last == loads[at].schedule.first_tick() - 1
+
+  previous_end = if at > 0 { loads[at - 1].schedule.last_tick() } else { none }
+  Gap.between(previous_end, loads[at].schedule.first_tick())
 }
 
 fn flaw(load: Load, message: Str) -> Flaw {

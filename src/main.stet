@@ -120,6 +120,13 @@ fn save_loads(folder: Path, built: Build) {
 }
 
 fn run_build(options: BuildOptions) {
+  // Given contacts, nothing is saved unless the ones that were read can carry it.
+  claim before save_loads(_, saved) {
+    options.contacts is none
+      or (last contacts.parse returned listed
+        and checker.check_sending(listed, saved.loads) succeeds)
+  }
+
   codec = read_codec(options.dictionary)
   week = read_week(codec.dictionary, options.sequences, options.activities)
   ground = read_contacts(options.contacts)
@@ -145,6 +152,12 @@ fn run_check(options: CheckOptions) {
   }
 
   claim if succeeds and options.activities is not none { report.request_verdict called }
+
+  // Given contacts, loads only pass if the ones that were read can carry them.
+  claim before report.verdict(passed) {
+    options.contacts is none
+      or (last contacts.parse returned listed and checker.check_sending(listed, passed) succeeds)
+  }
 
   codec = read_codec(options.dictionary)
   known = codec.dictionary

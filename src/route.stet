@@ -11,6 +11,7 @@ pub data Stranded { stop: Size }
 // of `can_hop` in just one direction, which lets the caller keep a running total.
 pub fn best(last: Size, can_hop: fn(Size, Size) -> Bool) -> List<Size> {
   require last > 0
+  claim if succeeds { result.first() == 0 and result.last() == last }
 
   hops = fewest_hops(last, can_hop)
   var route: List<Size> = [0]
@@ -22,7 +23,7 @@ pub fn best(last: Size, can_hop: fn(Size, Size) -> Bool) -> List<Size> {
     }
   }
 
-  route
+  route + [last]
 }
 
 // Returns the fewest hops that reach each stop. A later stop never takes fewer.
@@ -36,13 +37,13 @@ fn fewest_hops(last: Size, can_hop: fn(Size, Size) -> Bool) -> List<Size> {
   hops
 }
 
-// Returns, in order, the stops after 0 that are on any route with the fewest hops. Such a stop can
-// reach another that takes one more hop, and it's enough to try the earliest of those.
+// Returns, in order, the stops that any route with the fewest hops makes on its way. Such a stop
+// can reach another that takes one more hop, and it's enough to try the earliest of those.
 fn on_shortest_routes(hops: [Size], can_hop: fn(Size, Size) -> Bool) -> List<Size> {
-  var target = hops.size - 1
-  var found: List<Size> = [target]
-  for stop in reverse 1..hops.size - 1 {
-    if hops[stop] < hops[stop + 1] { target = found[found.size - 1] }
+  last = hops.size - 1
+  var found = List<Size>(), target = last
+  for stop in reverse 1..last {
+    if hops[stop] < hops[stop + 1] { target = found.last() else last }
     if hops[stop] < hops[target] and can_hop(stop, target) { found.push(stop) }
   }
 

@@ -121,6 +121,18 @@ pub fn split_for_contacts(
 ) -> List<Schedule> {
   proved require in_tick_order(events)
 
+  // Contacts only change which of the safe stops are used.
+  claim if succeeds {
+    call_count(result) == week.calls.size
+      and every i in 0..result.size { result[i].is_portion(week, call_count(result[..i])) }
+  }
+
+  claim if succeeds {
+    every i in 1..result.size {
+      is_safe_stop(dictionary, week, events, call_count(result[..i]))
+    }
+  }
+
   stops: List<Size> = [0] + safe_stops(dictionary, week, events) + [week.calls.size]
   last = stops.size - 1
   capacities = List.filled_by(last, at => capacity(contacts, gap_at(week, stops, at)))
@@ -132,7 +144,14 @@ pub fn split_for_contacts(
     fail NoContact { position: stops[stop] }
   }
 
-  List.filled_by(chosen.size - 1, at => week.portion(stops[chosen[at]], stops[chosen[at + 1]]))
+  var loads = List<Schedule>()
+  for at in 0..chosen.size - 1 {
+    invariant call_count(loads) == stops[chosen[at]]
+
+    loads.push(week.portion(stops[chosen[at]], stops[chosen[at + 1]]))
+  }
+
+  loads
 }
 
 // Returns when a load that starts at this stop can be sent. That doesn't depend on where the load
