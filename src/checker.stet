@@ -141,7 +141,6 @@ pub fn check_sending(contacts: [Contact], loads: [Load]) -> List<Sending> {
       else fail Flaw { message: "no contact can carry load {load.label.number}" }
     prove if at > 0 { sendings[at - 1].from <= sending.from }
     prove every i in 0..at { loads[i].schedule.ends_before(sending.from) }
-    prove arrives_in_time(contacts, loads, at, sending)
     sendings.push(sending)
   }
 

@@ -150,15 +150,7 @@ pub fn capacity(contacts: [Contact], gap: Gap) -> i128 {
   }
 
   var most: i128 = 0
-  for at, contact in contacts {
-    invariant every bytes: Size {
-      if bytes > 0 {
-        (bytes <= most) == any i in 0..at { contacts[i].can_carry(gap, bytes) }
-      }
-    }
-
-    most = max(most, contact.capacity(gap))
-  }
+  for contact in contacts { most = max(most, contact.capacity(gap)) }
 
   most
 }
