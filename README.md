@@ -55,6 +55,32 @@ The activities, in any order. Each calls a sequence or one command:
     3600 SNAP ms=40
     9000 CAMERA power=off
 
+## Ground contacts
+
+Both commands take `--contacts FILE`. Each line has a contact's first and last tick (both included), a station, and a rate of at least 1 byte per tick. Contacts come in any order, and may overlap or share a station.
+
+    1200 1800 KIRUNA 4
+
+Sending a load takes its file's size divided by the rate, rounded up, in consecutive ticks of one contact. Contacts are never joined, but one may carry several loads. The satellite holds one load at a time, so sending comes after the previous load's last tick, and before this load's first. Load 1 may be sent from tick 0.
+
+Sending starts as early as it can, and uses the contact where it ends soonest, or on a tie the one that's listed first. The others that could carry the load are its backups.
+
+    tmp/main build example/dictionary.txt example/sequences.txt example/week.txt --out tmp/planned --contacts example/contacts.txt
+    tmp/main check example/dictionary.txt tmp/planned/*.bin --contacts example/contacts.txt
+
+`build` takes the fewest loads that can all be sent, so a load may stop before it's full. Ties go to the most activities in the first load, then in the second, and so on.
+
+    file          first tick  last tick  sequences  calls   bytes  station  send from  send to  backups
+    load-001.bin        3000       3800        1/2    4/6  65/128  KIRUNA        1200     1216        1
+    load-002.bin        9000      95541        2/2    5/6  88/128  TROLL         7000     7043        0
+
+If no split can be sent, it writes nothing, and names the first activity that's out of reach, as in `week.txt:5: no contact can carry the activity at tick 3000`.
+
+`check` applies the same rule to any loads, however they were built. It needs them from load 1 on, and fails at the first that can't be sent. Otherwise its verdict ends with:
+
+    load 1: send by KIRUNA from tick 1200 to 1216
+    load 2: send by TROLL from tick 7000 to 7043
+
 ## How sure it is
 
 **Proved, for every input.** The proofs cover runs that finish. They don't rule out a panic.
@@ -62,19 +88,25 @@ The activities, in any order. Each calls a sequence or one command:
 - Each line of a sequence becomes one step, in order, with the time, command, constants and parameters that are written there.
 - A timeline has each step of each call exactly once, at the call's tick plus the step's time, with the step's constants and the call's values, and has nothing else. It's in order of tick, then of call, then of step.
 - Every command in a timeline has its arguments in the dictionary's ranges, whether it came from text or from a load. A parameter allows only what every argument that it fills allows. A number is never clamped, and storing it as a distance from the low end of its range loses nothing.
-- The splitter puts each activity whole into one load, in order, and cuts only where every earlier activity has finished. That proof stops before the loads are turned into bytes.
+- With or without contacts, the splitter puts each activity whole into one load, in order, and cuts only where every earlier activity has finished. That proof stops before the loads are turned into bytes.
 - A file is read as a load only if its checksum is right and it has this dictionary's fingerprint. It's only unpacked if it's within the byte limit, and its timeline is only printed if it's within all three limits.
 - A decoded load passes the check exactly when it's within all three limits, each command of its timeline finds the states that it needs, and the last leaves them all safe.
 - Several loads pass exactly when each does, they're consecutive loads of one build, and each one's last command is before the next one's first call. Every command of a load then runs before every command of any later one.
 - `check` gives its "Passed" verdict only for loads that passed. It gives its "exactly those requested" verdict only if those same loads expand to the activities' commands, arguments and ticks, in the same order.
+- Each line of the contacts becomes one contact, in order, as it's written.
+- Loads pass the check of sending exactly when they start at load 1 and some contact can carry each. A load then arrives whole in one contact, after every command of the earlier loads and before any of its own calls.
+- No contact could finish sending a load sooner than the chosen one, and none that's listed earlier could finish as soon. The backups count exactly the other contacts that could carry it.
+- Given `--contacts`, loads are only saved or said to have passed if they pass the check of sending with the contacts that were read.
 - Only a build that succeeded is saved.
 
-**Checked on every build.** The encoder isn't proved. So the build decodes its own bytes, puts them through that check, and compares their timeline with the activities'. It's proved that no build succeeds without passing both, and a failure there is a panic.
+**Checked on every build.** The encoder isn't proved. So the build decodes its own bytes, puts them through that check, and compares their timeline with the activities'. The planning around contacts isn't proved either, so those same loads go through the check of sending. It's proved that no build succeeds without passing these, and a failure there is a panic.
 
 **Only tested**
 - Splitting text into lines and words, and reading an argument's digits.
 - That the dictionary is read as it's written, that each sequence gets the lines below its heading, and that valid input is accepted.
 - That a week is built whenever it can be split, in the fewest loads, and that each activity is still whole in its file. Generated weeks are compared with a model that tries every split, on a mission with two states, `needs`, and pairs of arguments and parameters. A week of 355,000 commands is compared with awk.
+- That with contacts, a week is built whenever a safe split can be sent, in the fewest loads and with ties broken as above, and otherwise gets the right refusal. Random weeks are compared with a model that tries every split and sends a tick at a time. The search is also tried on every pattern of up to eight stops, and the sizes that it plans with are compared with the encoder's.
+- That a week of 100,000 activities builds in seconds, with 1,000 contacts or one that lasts all week.
 - That several loads' timelines are joined in turn, each once. It's proved that joining them loses no command and invents none.
 - That the bytes and the fingerprint follow FORMAT.md, that the checksum notices a flipped bit or a cut, and that malformed files are refused.
 - That the saved files hold the bytes that were checked, and that two different builds get different ids.

@@ -40,6 +40,20 @@ test "builds the example" with scenarios {
   })
 }
 
+test "builds the example around its contacts" with scenarios {
+  with_tool(() => {
+    write_file("contacts", samples.contacts_text)
+    expect run_command(build + by_contacts) == CommandResult {
+      stdout: """
+        file          first tick  last tick  sequences  calls   bytes  station  send from  send to  backups
+        load-001.bin        3000       3800        1/2    4/6  65/128  KIRUNA        1200     1216        1
+        load-002.bin        9000      95541        2/2    5/6  88/128  TROLL         7000     7043        0
+
+        """,
+    }
+  })
+}
+
 test "an argument out of range stops the build, even in the last load" with scenarios {
   with_tool(() => {
     write_file("week", samples.week_text.replace("kbps=512", "kbps=63"))

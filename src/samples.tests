@@ -5,6 +5,7 @@ import ./sequences
 
 pub const dictionary_text: Str = embed "../example/dictionary.txt"
 pub const sequences_text: Str = embed "../example/sequences.txt"
+pub const contacts_text: Str = embed "../example/contacts.txt"
 pub const week_text: Str = embed "../example/week.txt"
 
 pub fn kestrel() -> Dictionary { dictionary.parse(dictionary_text) }
