@@ -1,7 +1,7 @@
 # Notes
 
 ## Open questions
-None.
+What should `--until` do when an activity is still running after the tick, or the equipment isn't safe there? Loads that ran just the commands up to that tick would break rule 5 or rule 1, so for now it's refused, and the operator picks another tick. It could go back to the last safe stop instead, but a build would then succeed without commands that were approved.
 
 ## Rules that must always hold
 1. Every load leaves the equipment in its safe state, so nothing is left on if the next one never arrives.
@@ -14,6 +14,8 @@ None.
 8. Given contacts, no load is built or passed unless it can be sent whole in one contact, after the load before has finished and before its own first tick.
 9. If any safe split can be sent, my week is built, in the fewest loads.
 10. Contacts only change where the week is cut. Every rule above still holds.
+11. Given `--until`, nothing in my loads runs after the tick that I gave.
+12. Every activity is either in the loads or counted as left out.
 
 ## Other rules
 - The satellite may run two commands at one tick, one after the other. The activity that started first goes first, then the one that's listed first, and a sequence's steps keep their order.
@@ -28,6 +30,9 @@ None.
 - The activity that "no contact can carry" is the first after the longest start of the week that can be split and sent. That start ends where a load may end.
 - The contacts are read after the other files, and before the week or the loads are judged. So `check` prints no timeline if they have a mistake.
 - A contact that's listed twice counts twice, so it's its own backup.
+- If several activities run across the `--until` tick, the one that starts first is named. That's reported before an unmet `needs` or an unsafe end.
+- `--until` is applied after every file has been read, including the contacts and the loads, and before anything else is judged. So `check` prints no timeline if the tick is inside an activity or before them all.
+- An activity that would end after the last possible tick is a malformed line, so it's refused even if `--until` leaves it out.
 - Lines end with LF or CR LF. A character that only some editors show as a line break, such as a lone CR or U+2028, is refused in the middle of a line, even in a comment.
 - Only the first mistake is reported. A mistake in a sequence counts even if nothing calls it.
 - A sequence can't call another, its steps are listed in order of time, and it has to use each of its parameters.
