@@ -8,10 +8,11 @@ import ./activities { Week }
 import ./builder { Build }
 import ./checker
 import ./contacts { Contact, Sending }
+import ./cutoff { Cut }
 import ./dictionary { Dictionary }
 import ./load_file { Codec, Flaw, Load }
 import ./report
-import ./sequences
+import ./sequences { Ticks }
 import ./source { Mistake }
 
 // Nothing is written but the loads of a build that succeeded.
@@ -48,6 +49,7 @@ data BuildOptions {
   activities: cli.File,
   out: cli.File,        // the folder for the loads, which has to be new or empty
   contacts: cli.File?,  // split the week so that these ground contacts can carry the loads
+  until: Until?,        // leave out the activities that start after this tick
 }
 
 data CheckOptions {
@@ -60,13 +62,27 @@ data CheckOptions {
 
 type LoadFiles = List<cli.File> where it.size > 0
 
+// A tick that's written as in the activities. A plain number's option would also take a sign.
+data Until { tick: Ticks }
+
+Until is Shown {
+  fn text(self) -> Text { "{@tick}" }
+}
+
+Until is FromText {
+  misfit = "must be a tick"
+
+  fn read(text: Str) -> Until? { Until { tick: try sequences.parse_ticks(text) } }
+}
+
 Options is cli.Cli { command as "COMMAND" }
 
 BuildOptions is cli.Cli {
   dictionary as "DICTIONARY",
   sequences as "SEQUENCES",
   activities as "ACTIVITIES",
-  out as "--out FOLDER"
+  out as "--out FOLDER",
+  until as "--until TICK"
 }
 
 CheckOptions is cli.Cli { dictionary as "DICTIONARY", loads as "LOAD" }
@@ -97,6 +113,10 @@ fn read_week(known: Dictionary, sequences_file: cli.File, activities_file: cli.F
 
 fn read_contacts(file: cli.File?) -> List<Contact>? {
   parse_file(try file, text => contacts.parse(text))
+}
+
+fn cut_week(file: cli.File, take week: Week, until: Until?) -> Cut {
+  cutoff.cut(week, until?.tick) catch mistake { fail refusal(file, mistake) }
 }
 
 // The folder appears whole or not at all, and never replaces one that has anything in it.
@@ -130,12 +150,14 @@ fn run_build(options: BuildOptions) {
   codec = read_codec(options.dictionary)
   week = read_week(codec.dictionary, options.sequences, options.activities)
   ground = read_contacts(options.contacts)
-  built = builder.build(codec, week, ground) catch mistake {
+  cut = cut_week(options.activities, week, options.until)
+  built = builder.build(codec, cut.kept, ground) catch mistake {
     fail refusal(options.activities, mistake)
   }
 
   save_loads(options.out.path(), built)
   Console.print(report.summary(codec.dictionary.limits, built.loads, built.sendings).trim_end())
+  if options.until is not none { Console.print(report.left_out(cut.left_out)) }
 }
 
 fn read_load(codec: Codec, file: cli.File) -> Load {

@@ -257,6 +257,7 @@ test "an option that's given twice is refused, so that no file is ignored" with 
     (check_both + " --sequences lost" + against_week, "--sequences"),
     (check_both + by_contacts + by_contacts, "--contacts"),
     (build + "2 --out loads3", "--out"),
+    (build + "2 --until 9999 --until 99999", "--until"),
   )
 
   with_tool(() => {
@@ -476,5 +477,113 @@ test "a week that's refused without contacts gets the same refusal with them" wi
   with_camera(snapshots(4) + "{fault}\n".repeat(4), each("", three_contacts), () => {
     without = run_command(build)
     expect without.exit_code == 1 and run_command(build + by_contacts) == without
+  })
+}
+
+const two_snapshots_summary = """
+  file          first tick  last tick  sequences  calls   bytes
+  load-001.bin        1000       2070        1/1    2/3  47/128
+
+  """
+
+test "builds up to a tick, as if the week had been trimmed by hand" with scenarios {
+  with_camera(snapshots(4), "", () => {
+    expect run_command(build + " --until 2500") == CommandResult {
+      stdout: two_snapshots_summary + "activities left out: 2, from tick 3000\n",
+    }
+
+    write_file("week", snapshots(2))
+    expect run_command(build + "2") == CommandResult { stdout: two_snapshots_summary }
+    expect read_file_bytes("loads/load-001.bin") == read_file_bytes("loads2/load-001.bin")
+  })
+}
+
+test "a tick that leaves nothing out gives the same files as no tick" with scenarios {
+  tick = each("4070", "9000", "009000", "9223372036854775807")
+  with_camera(snapshots(4), "", () => {
+    expect run_command(build + " --until {tick}") == CommandResult {
+      stdout: """
+        file          first tick  last tick  sequences  calls   bytes
+        load-001.bin        1000       3070        1/1    3/3  52/128
+        load-002.bin        4000       4070        1/1    1/3  42/128
+        activities left out: 0
+
+        """,
+    }
+
+    expect run_command(build + "2").exit_code == 0
+    for name in ["load-001.bin", "load-002.bin"] {
+      expect read_file_bytes("loads/{name}") == read_file_bytes("loads2/{name}")
+    }
+  })
+}
+
+test "what's left out may be too large, have unmet needs or end unsafe" with scenarios {
+  (draft, count) = each(
+    ("2071 SNAP ms=1\n".repeat(1000), 1002),
+    ("2071 EXPOSE ms=5\n", 3),
+    ("2071 CAMERA power=on\n6000 CAMERA power=on\n", 4),
+  )
+
+  week = "5000 SNAP ms=50\n2000 SNAP ms=20\n{draft}1000 SNAP ms=10\n3000 SNAP ms=30\n"
+  with_camera(week, "", () => {
+    expect run_command(build).exit_code == 1
+    expect run_command(build + " --until 2070") == CommandResult {
+      stdout: two_snapshots_summary + "activities left out: {count}, from tick 2071\n",
+    }
+  })
+}
+
+test "what's left out needs no contact" with scenarios {
+  with_camera(snapshots(4), "100 200 KIRUNA 4\n", () => {
+    expect run_command(build + " --until 3999" + by_contacts) == CommandResult {
+      stdout: """
+        file          first tick  last tick  sequences  calls   bytes  station  send from  send to  backups
+        load-001.bin        1000       3070        1/1    3/3  52/128  KIRUNA         100      112        0
+        activities left out: 1, from tick 4000
+
+        """,
+    }
+  })
+}
+
+test "a tick that's too early, inside an activity or unsafe stops the build" with scenarios {
+  (tick, message) = each(
+    (999, "week: there are no activities up to tick 999"),
+    (1000, "week:1: can't stop at tick 1000: this activity runs from tick 1000 to 1070"),
+    (2069, "week:2: can't stop at tick 2069: this activity runs from tick 2000 to 2070"),
+    (
+      3500,
+      "week:3: CAMERA at tick 3000 leaves camera=on, and nothing restores the safe camera=off",
+    ),
+  )
+
+  options = each("", by_contacts)
+  with_camera(snapshots(2) + "3000 CAMERA power=on\n4000 CAMERA power=off", three_contacts, () => {
+    expect run_command(build + options + " --until {tick}") == refused(message)
+    expect read_file_bytes("loads/load-001.bin") is none
+  })
+}
+
+test "every input is read whole, before the tick is applied" with scenarios {
+  (later, ground, message) = each(
+    ("3000 SNAP ms=5001", "", "week:2: ms=5001 isn't allowed: expected 1..5000"),
+    ("3000 LAUNCH", "", "week:2: LAUNCH isn't a sequence or a command"),
+    ("9223372036854775807 SNAP ms=1", "", "week:2: SNAP would end after the last possible tick"),
+    ("", "9000 9100 TROLL 0", "contacts:1: a rate can't be below 1 byte per tick"),
+  )
+
+  tick = each(999, 2500)
+  with_camera(snapshots(1) + later, ground, () => {
+    options = if ground.is_empty() { "" } else { by_contacts }
+    expect run_command(build + options + " --until {tick}") == refused(message)
+  })
+}
+
+test "a tick that couldn't start an activity is a wrong command line" with scenarios {
+  tick = each("", "-1", "-0", "+2500", "0x9C4", "2_500", "2500.0", "25e2", "9223372036854775808")
+  with_camera(snapshots(4), "", () => {
+    expect run_command(build + " --until={tick}")
+      == CommandResult { exit_code: 2, stderr: "satload: --until must be a tick (see --help)\n" }
   })
 }

@@ -4,6 +4,7 @@ import ./contacts { Sending }
 import ./dictionary { Dictionary, Room }
 import ./equipment { Equipment }
 import ./load_file { Load }
+import ./schedule { Call }
 
 // Lists the ticks that each load covers, how much of the satellite's room it takes, and how it's
 // sent if contacts were given.
@@ -81,4 +82,10 @@ pub fn sending_verdict(sendings: [Sending]) -> Text {
   }
 
   lines.join("\n")
+}
+
+// Counts the activities that aren't in the loads, which are in order of their ticks.
+pub fn left_out(calls: [Call]) -> Text {
+  start = if calls.first() is some(earliest) { ", from tick {earliest.tick}" } else { "" }
+  "activities left out: {calls.size}{start}"
 }
