@@ -29,11 +29,13 @@ claim before checker.expand(expanded) { checker.check_loads(loads: expanded) ret
 // Loads are only said to have passed if those very loads did.
 claim before report.verdict(passed) { checker.check_loads(loads: passed) returned _ }
 
-// They're only said to be as requested if the loads that passed run the week that was read.
+// They're only said to be as requested if the loads that passed run what's kept of the week that
+// was read.
 claim before report.request_verdict() {
   last report.verdict(passed) returned _
     and last activities.parse returned week
-    and checker.same_commands(checker.expand(passed), week.schedule.timeline())
+    and last cutoff.cut(week, _) returned cut
+    and checker.same_commands(checker.expand(passed), cut.kept.schedule.timeline())
 }
 
 // Packs a satellite's timed activities into binary loads that each end in a safe state.
@@ -58,7 +60,10 @@ data CheckOptions {
   sequences: cli.File?,   // the sequences that the activities use
   activities: cli.File?,  // also check that the loads run exactly these activities
   contacts: cli.File?,    // also check that these ground contacts can carry the loads
-} where (sequences is none) == (activities is none), "--sequences and --activities go together"
+  until: Until?,          // leave out the activities that start after this tick
+}
+  where (sequences is none) == (activities is none), "--sequences and --activities go together",
+    until is none or activities is not none, "--until needs --activities"
 
 type LoadFiles = List<cli.File> where it.size > 0
 
@@ -85,7 +90,9 @@ BuildOptions is cli.Cli {
   until as "--until TICK"
 }
 
-CheckOptions is cli.Cli { dictionary as "DICTIONARY", loads as "LOAD" }
+CheckOptions is cli.Cli {
+  dictionary as "DICTIONARY", loads as "LOAD", until as "--until TICK"
+}
 
 // An input breaks a rule, or a file can't be read or written.
 type Failure = refused(Text) | inaccessible(Text)
@@ -192,6 +199,11 @@ fn run_check(options: CheckOptions) {
   loads.sort_by(load => load.label.number)
   ground = read_contacts(options.contacts)
 
+  var cut: Cut? = none
+  if options.activities is some(file) and take week is some(whole) {
+    cut = cut_week(file, whole, options.until)
+  }
+
   // The timeline comes before the verdict, since it shows how a bad load goes wrong.
   for load in loads {
     if load.room().fits(known.limits) { Console.print(report.timeline(known, load)) }
@@ -200,8 +212,8 @@ fn run_check(options: CheckOptions) {
   var sendings: List<Sending>? = none
   {
     checker.check_loads(known, loads)
-    if week is some(requested) {
-      checker.check_request(known, checker.expand(loads), requested.schedule.timeline())
+    if cut is some(requested) {
+      checker.check_request(known, checker.expand(loads), requested.kept.schedule.timeline())
     }
 
     if ground is some(listed) { sendings = checker.check_sending(listed, loads) }
@@ -210,8 +222,11 @@ fn run_check(options: CheckOptions) {
   }
 
   Console.print(report.verdict(loads))
-  if week is not none { Console.print(report.request_verdict()) }
+  if cut is not none { Console.print(report.request_verdict()) }
   if sendings is some(plan) { Console.print(report.sending_verdict(plan)) }
+  if options.until is not none and cut is some(requested) {
+    Console.print(report.left_out(requested.left_out))
+  }
 }
 
 fn report_error(exit_code: u8, message: Str) -> u8 {

@@ -582,8 +582,79 @@ test "every input is read whole, before the tick is applied" with scenarios {
 
 test "a tick that couldn't start an activity is a wrong command line" with scenarios {
   tick = each("", "-1", "-0", "+2500", "0x9C4", "2_500", "2500.0", "25e2", "9223372036854775808")
+  command = each(build, check_first)
   with_camera(snapshots(4), "", () => {
-    expect run_command(build + " --until={tick}")
+    expect run_command(command + " --until={tick}")
       == CommandResult { exit_code: 2, stderr: "satload: --until must be a tick (see --help)\n" }
+  })
+}
+
+const check_first = "check dictionary loads/load-001.bin" + against_week
+const only_timeline = first_timeline.replace("1 of 2", "1 of 1")
+
+// Builds one load, with the first two of four snapshots.
+fn with_half_built(scene: fn()) {
+  with_camera(snapshots(4), three_contacts, () => {
+    expect run_command(build + " --until 2500").exit_code == 0
+    scene()
+  })
+}
+
+test "the check says what's left out, after all of its other lines" with scenarios {
+  (options, sending) =
+    each(("", ""), (by_contacts, "load 1: send by KIRUNA from tick 100 to 111\n"))
+  (week, left_out) = each(
+    (snapshots(4), "2, from tick 3000"),
+    (snapshots(2) + "2501 EXPOSE ms=1", "1, from tick 2501"),
+    (snapshots(2), "0"),
+  )
+
+  with_half_built(() => {
+    write_file("week", week)
+    expect run_command(check_first + options + " --until 2500") == CommandResult {
+      stdout: only_timeline
+        + "Passed: 1 of 1 load checked, each within the limits and ending safe.\n"
+        + "The commands and ticks are exactly those requested.\n"
+        + sending
+        + "activities left out: {left_out}\n",
+    }
+  })
+}
+
+test "the check fails if the loads run more or less than the week up to the tick" with scenarios {
+  (options, found, wanted) = each(
+    (" --until 3500", "nothing more", "CAMERA power=on at tick 3000"),
+    (" --until 1999", "CAMERA power=on at tick 2000", "nothing more"),
+    ("", "nothing more", "CAMERA power=on at tick 3000"),
+  )
+
+  with_half_built(() => {
+    expect run_command(check_first + options) == CommandResult {
+      ..refused("the loads run {found} where the activities ask for {wanted}"),
+      stdout: only_timeline,
+    }
+  })
+}
+
+test "the check prints no timeline if the week can't be read whole, or cut" with scenarios {
+  (tick, later, message) = each(
+    (999, "", "week: there are no activities up to tick 999"),
+    (2069, "", "week:2: can't stop at tick 2069: this activity runs from tick 2000 to 2070"),
+    (3000, "", "week:3: can't stop at tick 3000: this activity runs from tick 3000 to 3070"),
+    (2500, "5000 SNAP ms=0", "week:5: ms=0 isn't allowed: expected 1..5000"),
+  )
+
+  with_half_built(() => {
+    write_file("week", snapshots(4) + later)
+    expect run_command(check_first + " --until {tick}") == refused(message)
+  })
+}
+
+test "the check takes a tick only with the activities" with scenarios {
+  with_half_built(() => {
+    expect run_command("check dictionary loads/load-001.bin --until 2500") == CommandResult {
+      exit_code: 2,
+      stderr: "satload: --until needs --activities (see --help)\n",
+    }
   })
 }
