@@ -1,5 +1,6 @@
 import random
 import ./activities
+import ./cutoff
 import ./dictionary { Room }
 import ./samples { kestrel, week_of }
 import ./sequences
@@ -454,4 +455,52 @@ test "agrees with the model on weeks with contacts, whatever they do to the buil
   }
 
   for kind in Change.all { expect changes.count(change => change == kind) >= 50 }
+}
+
+// What becomes of a week that's cut at a tick.
+type CutOutcome = too_early | inside_activity | part_refused | part_built | nothing_left_out
+
+fn compare_up_to(listed: [Activity], limits: Room, tick: sequences.Ticks) -> CutOutcome {
+  (codec, week) = mission(listed, limits)
+  trimmed = listed.filter(activity => activity.tick() <= tick)
+  if trimmed.is_empty() {
+    expect cutoff.cut(week, tick) fails Mistake { line: none, .. }
+    return :too_early
+  }
+
+  running = trimmed.filter(activity => activity.runs().any(run => run.tick > tick))
+  if running.min_by(activity => activity.beat) is some(first) {
+    position = listed.find(first) else panic("it was listed")
+    expect cutoff.cut(week, tick) fails Mistake { line, .. } and line == position + 1
+    return :inside_activity
+  }
+
+  cut = cutoff.cut(week, tick)
+  expect cut.left_out.map(call => Int(call.tick))
+    == listed.map(activity => activity.tick()).filter(start => start > tick).sorted()
+
+  if compare_with_model(trimmed, limits) is :refused(refusal) {
+    _ = expect_refusal(codec, cut.kept, refusal)
+    return :part_refused
+  }
+
+  built = build(codec, cut.kept)
+  expect built.files == build(codec, mission(trimmed, limits).1).files
+  expect built.loads.sum(load => load.schedule.calls.size) + cut.left_out.size == listed.size
+
+  runs = model_runs(listed.sorted_by(activity => activity.beat))
+  expect expand(built.loads).map(event => "{event.tick} {event.show(codec.dictionary)}")
+    == runs.filter(run => run.tick <= tick).map(run => run.line())
+  if cut.left_out.is_empty() { :nothing_left_out } else { :part_built }
+}
+
+test "agrees with the model on weeks that are cut at a tick, or just beside one" {
+  limits = Room { sequence_slots: 3, call_slots: 3, bytes: 70 }
+  var rng = random.new(4), outcomes = List<CutOutcome>()
+  for _ in 0..2000 {
+    week = List.filled_by(6, _ => random_activity(edit rng))
+    outcomes.push(compare_up_to(week, limits, 20 * rng.below(24) + 19 + rng.below(3)))
+  }
+
+  for kind in CutOutcome.all { expect outcomes.count(outcome => outcome == kind) >= 100 }
 }

@@ -26,3 +26,14 @@ awk 'BEGIN {
 awk '$1 ~ /^[0-9]+$/ { sub(/ *->.*/, ""); $1 = $1; print }' timeline | cmp - expected
 wc -c loads/* | awk '$2 != "total" && $1 > 3000 { print $2, "is too large"; exit 1 }'
 [ "$(grep -c 'ends safe' timeline)" -eq "$(ls loads | wc -l)" ]
+
+# The first three days are the start of that timeline, and the other activities are counted.
+"$PROGRAM" build roomy.txt sequences.txt busy.txt --out early --until 259199 > summary
+"$PROGRAM" check roomy.txt early/* --sequences sequences.txt --activities busy.txt \
+  --until 259199 > timeline
+
+awk '$1 <= 259199' expected > expected_early
+awk '$1 ~ /^[0-9]+$/ { sub(/ *->.*/, ""); $1 = $1; print }' timeline | cmp - expected_early
+awk '$1 > 259199 { n++ } END { print "activities left out: " n ", from tick 259200" }' busy.txt > rest
+tail -n 1 summary | cmp - rest
+tail -n 1 timeline | cmp - rest
