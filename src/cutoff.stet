@@ -1,6 +1,6 @@
 // Takes the part of the week that's up to a tick.
 import ./activities { Week }
-import ./schedule { Call, Schedule }
+import ./schedule { Call, Event, Schedule }
 import ./sequences { Ticks }
 import ./source { Mistake }
 
@@ -10,6 +10,34 @@ pub data Cut { kept: Week, left_out: List<Call> }
 // Keeps the whole week if there's no tick. Whether what's kept ends safe is judged later, as it is
 // for any week.
 pub fn cut(take week: Week, until: Ticks?) -> Cut {
+  claim if until is none { succeeds and result.kept == old week }
+
+  // Each activity is either kept or left out, and those that start after the tick are left out.
+  claim if succeeds {
+    result.left_out == (old week).schedule.calls[result.kept.schedule.calls.size..]
+  }
+
+  claim if succeeds and until is some(last) {
+    result.kept.schedule.is_portion((old week).schedule, 0)
+      and every call in result.left_out { call.tick > last }
+  }
+
+  // What's kept runs all of the week's commands up to the tick, and nothing else.
+  claim if succeeds and until is some(last) {
+    every event: Event {
+      result.kept.schedule.asks_for(event)
+        == ((old week).schedule.asks_for(event) and event.tick <= last)
+    }
+  }
+
+  // A tick is only refused if it's before every activity, or inside one.
+  claim if until is some(last) {
+    original = (old week).schedule
+    fails
+      == (last < original.first_tick()
+        or any call in original.calls { call.tick <= last < call.last_tick(original.sequences) })
+  }
+
   tick = until else return Cut { kept: week, left_out: [] }
   whole = week.schedule
   count = whole.calls.partition_point(call => call.tick <= tick)

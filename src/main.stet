@@ -38,6 +38,9 @@ claim before report.request_verdict() {
     and checker.same_commands(checker.expand(passed), cut.kept.schedule.timeline())
 }
 
+// The activities that are counted as left out are all of those that the cut didn't keep.
+claim before report.left_out(counted) { last cutoff.cut returned cut and cut.left_out == counted }
+
 // Packs a satellite's timed activities into binary loads that each end in a safe state.
 data Options { command: Command }
 
@@ -147,12 +150,33 @@ fn save_loads(folder: Path, built: Build) {
 }
 
 fn run_build(options: BuildOptions) {
+  // The proof of the same rule for the whole program, above, relies on this.
+  claim before save_loads(_, saved) {
+    last builder.build returned made and made.files == saved.files
+  }
+
   // Given contacts, nothing is saved unless the ones that were read can carry it.
   claim before save_loads(_, saved) {
     options.contacts is none
       or (last contacts.parse returned listed
         and checker.check_sending(listed, saved.loads) succeeds)
   }
+
+  // The loads run what's kept when the week that was read is cut at the given tick.
+  claim before save_loads(_, saved) {
+    last activities.parse returned whole
+      and last cutoff.cut(whole, options.until?.tick) returned part
+      and checker.same_commands(checker.expand(saved.loads), part.kept.schedule.timeline())
+  }
+
+  // Nothing that's saved runs after that tick.
+  claim before save_loads(_, saved) {
+    if options.until is some(until) {
+      every event in checker.expand(saved.loads) { event.tick <= until.tick }
+    }
+  }
+
+  claim if succeeds and options.until is not none { report.left_out called }
 
   codec = read_codec(options.dictionary)
   week = read_week(codec.dictionary, options.sequences, options.activities)
@@ -187,6 +211,16 @@ fn run_check(options: CheckOptions) {
     options.contacts is none
       or (last contacts.parse returned listed and checker.check_sending(listed, passed) succeeds)
   }
+
+  // The week is cut at the given tick, and loads only pass if nothing in them runs after it.
+  claim before cutoff.cut(_, tick) { tick == options.until?.tick }
+  claim before report.verdict(passed) {
+    if options.until is some(until) {
+      every event in checker.expand(passed) { event.tick <= until.tick }
+    }
+  }
+
+  claim if succeeds and options.until is not none { report.left_out called }
 
   codec = read_codec(options.dictionary)
   known = codec.dictionary
