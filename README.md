@@ -81,6 +81,29 @@ If no split can be sent, it writes nothing, and names the first activity that's 
     load 1: send by KIRUNA from tick 1200 to 1216
     load 2: send by TROLL from tick 7000 to 7043
 
+## Part of a week
+
+Both commands take `--until TICK`, for when only the first days are approved. The tick is written as in the activities.
+
+    tmp/main build example/dictionary.txt example/sequences.txt example/week.txt --out tmp/early --until 86399
+    tmp/main check example/dictionary.txt tmp/early/*.bin --sequences example/sequences.txt --activities example/week.txt --until 86399
+
+`build` writes loads that run the week's commands up to and including that tick, and nothing after it. They're a whole build of their own, with or without `--contacts`. The last line counts the other activities and gives the earliest one's tick, or is `activities left out: 0`.
+
+    file          first tick  last tick  sequences  calls   bytes
+    load-001.bin        3000       9541        2/2    5/6  87/128
+    activities left out: 4, from tick 90000
+
+Every input is still read whole, so a malformed line or an argument out of range is refused wherever it is. Beyond that, what's left out isn't judged: it takes no room and no contact, and its `needs` don't have to be met.
+
+`check` takes `--until` only with `--activities`. It fails unless the loads run exactly that part of the week, and otherwise ends with the same line.
+
+No activity is cut in two, and the last load still has to end safe. So either command refuses a tick that's before every activity or inside one, and `build` stops if the equipment isn't safe there:
+
+    week.txt: there are no activities up to tick 999
+    week.txt:7: can't stop at tick 9100: this activity runs from tick 9000 to 9541
+    week.txt:3: HEATER at tick 3000 leaves heater=low, and nothing restores the safe heater=off
+
 ## How sure it is
 
 **Proved, for every input.** The proofs cover runs that finish. They don't rule out a panic.
@@ -92,11 +115,14 @@ If no split can be sent, it writes nothing, and names the first activity that's 
 - A file is read as a load only if its checksum is right and it has this dictionary's fingerprint. It's only unpacked if it's within the byte limit, and its timeline is only printed if it's within all three limits.
 - A decoded load passes the check exactly when it's within all three limits, each command of its timeline finds the states that it needs, and the last leaves them all safe.
 - Several loads pass exactly when each does, they're consecutive loads of one build, and each one's last command is before the next one's first call. Every command of a load then runs before every command of any later one.
-- `check` gives its "Passed" verdict only for loads that passed. It gives its "exactly those requested" verdict only if those same loads expand to the activities' commands, arguments and ticks, in the same order.
+- `check` gives its "Passed" verdict only for loads that passed. It gives its "exactly those requested" verdict only if those same loads expand to the activities' commands, arguments and ticks, in the same order. With `--until`, those are the activities that are kept.
 - Each line of the contacts becomes one contact, in order, as it's written.
 - Loads pass the check of sending exactly when they start at load 1 and some contact can carry each. A load then arrives whole in one contact, after every command of the earlier loads and before any of its own calls.
 - No contact could finish sending a load sooner than the chosen one, and none that's listed earlier could finish as soon. The backups count exactly the other contacts that could carry it.
 - Given `--contacts`, loads are only saved or said to have passed if they pass the check of sending with the contacts that were read.
+- Given `--until`, loads are only saved or said to have passed if none of their commands is after that tick.
+- `--until` keeps each activity whole, or else it starts after the tick and is among those that are counted as left out. What's kept has exactly the week's commands up to the tick. Without the option, the whole week is kept.
+- Cutting the week is refused exactly when the tick is before every activity or inside one. What's kept is then judged like any week.
 - Only a build that succeeded is saved.
 
 **Checked on every build.** The encoder isn't proved. So the build decodes its own bytes, puts them through that check, and compares their timeline with the activities'. The planning around contacts isn't proved either, so those same loads go through the check of sending. It's proved that no build succeeds without passing these, and a failure there is a panic.
@@ -106,6 +132,7 @@ If no split can be sent, it writes nothing, and names the first activity that's 
 - That the dictionary is read as it's written, that each sequence gets the lines below its heading, and that valid input is accepted.
 - That a week is built whenever it can be split, in the fewest loads, and that each activity is still whole in its file. Generated weeks are compared with a model that tries every split, on a mission with two states, `needs`, and pairs of arguments and parameters. A week of 355,000 commands is compared with awk.
 - That with contacts, a week is built whenever a safe split can be sent, in the fewest loads and with ties broken as above, and otherwise gets the right refusal. Random weeks are compared with a model that tries every split and sends a tick at a time. The search is also tried on every pattern of up to eight stops, and the sizes that it plans with are compared with the encoder's.
+- That `--until` gives the same files as a week that's trimmed by hand, and that their calls and the count left out add up to the week's activities. Random weeks are compared with the model, and three days of the large week with awk. Reading the option's digits is only tested too.
 - That a week of 100,000 activities builds in seconds, with 1,000 contacts or one that lasts all week.
 - That several loads' timelines are joined in turn, each once. It's proved that joining them loses no command and invents none.
 - That the bytes and the fingerprint follow FORMAT.md, that the checksum notices a flipped bit or a cut, and that malformed files are refused.
