@@ -106,29 +106,38 @@ No activity is cut in two, and the last load still has to end safe. So either co
 
 ## How sure it is
 
-**Proved, for every input.** The proofs cover runs that finish. They don't rule out a panic.
-- Each line of the activities becomes one call, with the tick, name and values that are written there, and there are no other calls. Calls at one tick keep the order of their lines.
-- Each line of a sequence becomes one step, in order, with the time, command, constants and parameters that are written there.
-- A timeline has each step of each call exactly once, at the call's tick plus the step's time, with the step's constants and the call's values, and has nothing else. It's in order of tick, then of call, then of step.
-- Every command in a timeline has its arguments in the dictionary's ranges, whether it came from text or from a load. A parameter allows only what every argument that it fills allows. A number is never clamped, and storing it as a distance from the low end of its range loses nothing.
-- With or without contacts, the splitter puts each activity whole into one load, in order, and cuts only where every earlier activity has finished. That proof stops before the loads are turned into bytes.
-- A file is read as a load only if its checksum is right and it has this dictionary's fingerprint. It's only unpacked if it's within the byte limit, and its timeline is only printed if it's within all three limits.
-- A decoded load passes the check exactly when it's within all three limits, each command of its timeline finds the states that it needs, and the last leaves them all safe.
-- Several loads pass exactly when each does, they're consecutive loads of one build, and each one's last command is before the next one's first call. Every command of a load then runs before every command of any later one.
-- `check` gives its "Passed" verdict only for loads that passed. It gives its "exactly those requested" verdict only if those same loads expand to the activities' commands, arguments and ticks, in the same order. With `--until`, those are the activities that are kept.
-- Each line of the contacts becomes one contact, in order, as it's written.
-- Loads pass the check of sending exactly when they start at load 1 and some contact can carry each. A load then arrives whole in one contact, after every command of the earlier loads and before any of its own calls.
-- No contact could finish sending a load sooner than the chosen one, and none that's listed earlier could finish as soon. The backups count exactly the other contacts that could carry it.
-- Given `--contacts`, loads are only saved or said to have passed if they pass the check of sending with the contacts that were read.
-- Given `--until`, loads are only saved or said to have passed if none of their commands is after that tick.
-- `--until` keeps each activity whole, or else it starts after the tick and is among those that are counted as left out. What's kept has exactly the week's commands up to the tick. Without the option, the whole week is kept.
-- Cutting the week is refused exactly when the tick is before every activity or inside one. What's kept is then judged like any week.
-- Only a build that succeeded is saved.
+**Proved, for every input.** The proofs cover runs that finish, and don't rule out a panic. They speak of a load as this program reads it. That it reads the bytes as FORMAT.md says is only tested.
 
-**Checked on every build.** The encoder isn't proved. So the build decodes its own bytes, puts them through that check, and compares their timeline with the activities'. The planning around contacts isn't proved either, so those same loads go through the check of sending. It's proved that no build succeeds without passing these, and a failure there is a panic.
+Reading the inputs:
+- Each line of the activities becomes one timed call, with the tick, name and values that are written there, and there are no other calls. Calls at one tick keep the order of their lines.
+- Each line of a sequence becomes one step, in order, with the time, command, constants and parameters that are written there.
+- Each line of the contacts becomes one contact, in order, as it's written.
+
+Expanding and splitting the week:
+- A timeline has each step of each call exactly once, at the call's tick plus the step's time, with the step's constants and the call's values, and has nothing else. It's in order of tick, then of call, then of step.
+- Every command in a timeline has its arguments in the dictionary's ranges, whether it came from text or from a load. A sequence's parameter has to suit every argument that it fills. Once its digits are read, a number is used as it is or refused, and never clamped.
+- With or without contacts, each activity goes whole into one load, in order, and a load only ends when all of its activities have finished. That proof stops before the loads are turned into bytes.
+
+Checking loads:
+- A file is read as a load only if its checksum is right and it has this dictionary's fingerprint. It's only unpacked if it's within the byte limit, and its timeline is only printed if it's within all three limits.
+- A load that has been read passes by itself exactly when it's within all three limits and, starting from the safe state, meets every command's `needs` and ends safe.
+- Several loads pass together exactly when each does, they have the same build id and total, their numbers are consecutive, and each finishes before the next one's first call. They needn't be all of a build's loads.
+- `check` only says "Passed" for loads that passed. It only says "exactly those requested" if those same loads expand to the activities' commands, arguments and ticks, in the same order. With `--until`, those are the activities that are kept.
+
+With `--contacts`:
+- Loads pass the check of sending exactly when they start at load 1 and some contact can carry each. A load then arrives whole in one contact, after every command of the earlier loads and before any of its own calls. No others are saved or said to have passed.
+- No contact could finish sending a load sooner than the chosen one, and none that's listed earlier could finish as soon. The backups count exactly the other contacts that could carry it.
+
+With `--until`:
+- Loads are only saved or said to have passed if none of their commands is after the tick.
+- The activities that start after the tick are left out, and the others are kept whole. What's kept has exactly the week's commands up to the tick. Without the option, the whole week is kept.
+- The tick itself is refused exactly when it's before every activity or inside one. A build can still stop at another tick, such as one where the equipment isn't safe.
+
+**Checked on every build.** Writing the bytes and planning around contacts aren't proved. So each build reads its own bytes back before it saves them. It checks that the loads fit, end safe, run exactly the requested commands and, given contacts, can be sent. It's proved that nothing is saved unless the build passes these checks. If one fails, the program panics.
 
 **Only tested**
-- Splitting text into lines and words, and reading an argument's digits.
+- That the files that are read are those on the command line, and that loads may be listed in any order.
+- Splitting text into lines and words, reading the digits of an argument or a rate, and refusing an argument that's unknown or given twice.
 - That the dictionary is read as it's written, that each sequence gets the lines below its heading, and that valid input is accepted.
 - That a week is built whenever it can be split, in the fewest loads, and that each activity is still whole in its file. Generated weeks are compared with a model that tries every split, on a mission with two states, `needs`, and pairs of arguments and parameters. A week of 355,000 commands is compared with awk.
 - That with contacts, a week is built whenever a safe split can be sent, in the fewest loads and with ties broken as above, and otherwise gets the right refusal. Random weeks are compared with a model that tries every split and sends a tick at a time. The search is also tried on every pattern of up to eight stops, and the sizes that it plans with are compared with the encoder's.
@@ -136,6 +145,6 @@ No activity is cut in two, and the last load still has to end safe. So either co
 - That a week of 100,000 activities builds in seconds, with 1,000 contacts or one that lasts all week.
 - That several loads' timelines are joined in turn, each once. It's proved that joining them loses no command and invents none.
 - That the bytes and the fingerprint follow FORMAT.md, that the checksum notices a flipped bit or a cut, and that malformed files are refused.
-- That the saved files hold the bytes that were checked, and that two different builds get different ids.
+- That the saved files hold the bytes that were checked, and that a build's id depends on all of its loads. It has 32 bits, so two builds could share one.
 - That a kill, a power cut, a failing disk or a second build leaves all of a build's loads or none.
-- What's printed, including the timeline and its states, and the exit codes.
+- What's printed, including the timeline, its states and the count left out, and the exit codes.
