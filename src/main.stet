@@ -54,8 +54,9 @@ data BuildOptions {
   activities: cli.File,
   out: cli.File,        // the folder for the loads, which has to be new or empty
   contacts: cli.File?,  // split the week so that these ground contacts can carry the loads
-  until: Until?,        // leave out the activities that start after this tick
-}
+  send_after: Tick?,    // send load 1 after this tick, such as the last of an earlier build
+  until: Tick?,         // leave out the activities that start after this tick
+} where send_after is none or contacts is not none, "--send-after needs --contacts"
 
 data CheckOptions {
   dictionary: cli.File,
@@ -63,24 +64,26 @@ data CheckOptions {
   sequences: cli.File?,   // the sequences that the activities use
   activities: cli.File?,  // also check that the loads run exactly these activities
   contacts: cli.File?,    // also check that these ground contacts can carry the loads
-  until: Until?,          // leave out the activities that start after this tick
+  send_after: Tick?,      // send load 1 after this tick, such as the last of an earlier build
+  until: Tick?,           // leave out the activities that start after this tick
 }
   where (sequences is none) == (activities is none), "--sequences and --activities go together",
-    until is none or activities is not none, "--until needs --activities"
+    until is none or activities is not none, "--until needs --activities",
+    send_after is none or contacts is not none, "--send-after needs --contacts"
 
 type LoadFiles = List<cli.File> where it.size > 0
 
 // A tick that's written as in the activities. A plain number's option would also take a sign.
-data Until { tick: Ticks }
+data Tick { tick: Ticks }
 
-Until is Shown {
+Tick is Shown {
   fn text(self) -> Text { "{@tick}" }
 }
 
-Until is FromText {
+Tick is FromText {
   misfit = "must be a tick"
 
-  fn read(text: Str) -> Until? { Until { tick: try sequences.parse_ticks(text) } }
+  fn read(text: Str) -> Tick? { Tick { tick: try sequences.parse_ticks(text) } }
 }
 
 Options is cli.Cli { command as "COMMAND" }
@@ -90,11 +93,15 @@ BuildOptions is cli.Cli {
   sequences as "SEQUENCES",
   activities as "ACTIVITIES",
   out as "--out FOLDER",
+  send_after as "--send-after TICK",
   until as "--until TICK"
 }
 
 CheckOptions is cli.Cli {
-  dictionary as "DICTIONARY", loads as "LOAD", until as "--until TICK"
+  dictionary as "DICTIONARY",
+  loads as "LOAD",
+  send_after as "--send-after TICK",
+  until as "--until TICK"
 }
 
 // An input breaks a rule, or a file can't be read or written.
@@ -125,7 +132,7 @@ fn read_contacts(file: cli.File?) -> List<Contact>? {
   parse_file(try file, text => contacts.parse(text))
 }
 
-fn cut_week(file: cli.File, take week: Week, until: Until?) -> Cut {
+fn cut_week(file: cli.File, take week: Week, until: Tick?) -> Cut {
   cutoff.cut(week, until?.tick) catch mistake { fail refusal(file, mistake) }
 }
 
@@ -160,6 +167,13 @@ fn run_build(options: BuildOptions) {
     options.contacts is none
       or (last contacts.parse returned listed
         and checker.check_sending(listed, saved.loads) succeeds)
+  }
+
+  // No load is to be sent while an earlier build may still be running.
+  claim before report.summary(_, _, sendings) {
+    if options.send_after is some(busy) and sendings is some(plan) {
+      every sending in plan { sending.from > busy.tick }
+    }
   }
 
   // The loads run what's kept when the week that was read is cut at the given tick.
@@ -210,6 +224,13 @@ fn run_check(options: CheckOptions) {
   claim before report.verdict(passed) {
     options.contacts is none
       or (last contacts.parse returned listed and checker.check_sending(listed, passed) succeeds)
+  }
+
+  // No load is to be sent while an earlier build may still be running.
+  claim before report.sending_verdict(sent) {
+    if options.send_after is some(busy) {
+      every sending in sent { sending.from > busy.tick }
+    }
   }
 
   // The week is cut at the given tick, and loads only pass if nothing in them runs after it.
