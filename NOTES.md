@@ -16,6 +16,7 @@ What should `--until` do when an activity is still running after the tick, or th
 10. Contacts only change where the week is cut. Every rule above still holds.
 11. Given `--until`, nothing in my loads runs after the tick that I gave.
 12. Every activity is either in the loads or counted as left out.
+13. Given `--send-after`, no sending or backup uses that tick or an earlier one.
 
 ## Other rules
 - The satellite may run two commands at one tick, one after the other. The activity that started first goes first, then the one that's listed first, and a sequence's steps keep their order.

@@ -61,7 +61,7 @@ Both commands take `--contacts FILE`. Each line has a contact's first and last t
 
     1200 1800 KIRUNA 4
 
-Sending a load takes its file's size divided by the rate, rounded up, in consecutive ticks of one contact. Contacts are never joined, but one may carry several loads. The satellite holds one load at a time, so sending comes after the previous load's last tick, and before this load's first. Load 1 may be sent from tick 0.
+Sending a load takes its file's size divided by the rate, rounded up, in consecutive ticks of one contact. Contacts are never joined, but one may carry several loads. The satellite holds one load at a time, so sending comes after the previous load's last tick, and before this load's first. Load 1 may be sent from tick 0, unless it [follows an earlier build](#a-follow-on-build).
 
 Sending starts as early as it can, and uses the contact where it ends soonest, or on a tie the one that's listed first. The others that could carry the load are its backups.
 
@@ -104,6 +104,24 @@ No activity is cut in two, and the last load still has to end safe. So either co
     week.txt:7: can't stop at tick 9100: this activity runs from tick 9000 to 9541
     week.txt:3: HEATER at tick 3000 leaves heater=low, and nothing restores the safe heater=off
 
+## A follow-on build
+
+The program knows nothing of earlier builds, except for what you tell it by `--send-after TICK`. Without that, it may plan to send load 1 over a load that's still running.
+
+Both commands take the option, but only with `--contacts`. The tick is written as in the activities. Load 1 is then sent after it, just as if a load before it had ended there, and the split, the backups and the refusals follow from that.
+
+Give it the earlier build's last tick, and list only the activities that are left. The build above runs until tick 9541. The example's contacts then come too early or too late, so this adds one:
+
+    tail -n 4 example/week.txt > tmp/rest.txt
+    (cat example/contacts.txt; echo 50000 50600 TROLL 2) > tmp/contacts.txt
+    tmp/main build example/dictionary.txt example/sequences.txt tmp/rest.txt --out tmp/later --contacts tmp/contacts.txt --send-after 9541
+    tmp/main check example/dictionary.txt tmp/later/*.bin --contacts tmp/contacts.txt --send-after 9541
+
+    file          first tick  last tick  sequences  calls   bytes  station  send from  send to  backups
+    load-001.bin       90000      95541        2/2    4/6  83/128  TROLL        50000    50041        0
+
+The loads don't record the tick, so `check` needs it too.
+
 ## How sure it is
 
 **Proved, for every input.** The proofs cover runs that finish, and don't rule out a panic. They speak of a load as this program reads it. That it reads the bytes as FORMAT.md says is only tested.
@@ -127,6 +145,7 @@ Checking loads:
 With `--contacts`:
 - Loads pass the check of sending exactly when they start at load 1 and some contact can carry each. A load then arrives whole in one contact, after every command of the earlier loads and before any of its own calls. No others are saved or said to have passed.
 - No contact could finish sending a load sooner than the chosen one, and none that's listed earlier could finish as soon. The backups count exactly the other contacts that could carry it.
+- With `--send-after`, no sending or backup uses that tick or an earlier one.
 
 With `--until`:
 - Loads are only saved or said to have passed if none of their commands is after the tick.
@@ -140,7 +159,7 @@ With `--until`:
 - Splitting text into lines and words, reading the digits of an argument or a rate, and refusing an argument that's unknown or given twice.
 - That the dictionary is read as it's written, that each sequence gets the lines below its heading, and that valid input is accepted.
 - That a week is built whenever it can be split, in the fewest loads, and that each activity is still whole in its file. Generated weeks are compared with a model that tries every split, on a mission with two states, `needs`, and pairs of arguments and parameters. A week of 355,000 commands is compared with awk.
-- That with contacts, a week is built whenever a safe split can be sent, in the fewest loads and with ties broken as above, and otherwise gets the right refusal. Random weeks are compared with a model that tries every split and sends a tick at a time. The search is also tried on every pattern of up to eight stops, and the sizes that it plans with are compared with the encoder's.
+- That with contacts, a week is built whenever a safe split can be sent, in the fewest loads and with ties broken as above, and otherwise gets the right refusal. Random weeks are compared with a model that tries every split and sends a tick at a time, with and without `--send-after`. The search is also tried on every pattern of up to eight stops, and the sizes that it plans with are compared with the encoder's.
 - That `--until` gives the same files as a week that's trimmed by hand, and that their calls and the count left out add up to the week's activities. Random weeks are compared with the model, and three days of the large week with awk. Reading the option's digits is only tested too.
 - That a week of 100,000 activities builds in seconds, with 1,000 contacts or one that lasts all week.
 - That several loads' timelines are joined in turn, each once. It's proved that joining them loses no command and invents none.

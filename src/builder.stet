@@ -7,13 +7,19 @@ import ./dictionary { Dictionary }
 import ./equipment { Hazard, ends_safe }
 import ./load_file { Codec, Flaw, Label, Load }
 import ./schedule { Schedule }
+import ./sequences { Ticks }
 import ./source { Mistake }
 import ./splitting { NoContact, NoSafeStop }
 
 // The files in order, what each reads back as, and how each is sent if contacts were given.
 pub data Build { files: List<List<u8>>, loads: List<Load>, sendings: List<Sending>? }
 
-pub fn build(codec: Codec, week: Week, contacts: List<Contact>? = none) -> Build {
+pub fn build(
+  codec: Codec,
+  week: Week,
+  contacts: List<Contact>? = none,
+  send_after: Ticks? = none,
+) -> Build {
   claim if succeeds {
     result.files.size == result.loads.size
       and every i in 0..result.files.size { codec.decode(result.files[i]) == result.loads[i] }
@@ -62,7 +68,7 @@ pub fn build(codec: Codec, week: Week, contacts: List<Contact>? = none) -> Build
   }
 
   claim if succeeds and contacts is some(listed) {
-    result.sendings == check_sending(listed, result.loads)
+    result.sendings == check_sending(listed, result.loads, send_after)
   }
 
   dictionary = codec.dictionary
@@ -78,7 +84,7 @@ pub fn build(codec: Codec, week: Week, contacts: List<Contact>? = none) -> Build
 
   if contacts is some(listed) {
     portions = splitting.split_for_contacts(
-      dictionary, week.schedule, requested, listed,
+      dictionary, week.schedule, requested, listed, send_after,
     ) catch stuck {
       fail unsendable(week, stuck)
     }
@@ -89,7 +95,11 @@ pub fn build(codec: Codec, week: Week, contacts: List<Contact>? = none) -> Build
     loads = files.map(file => codec.decode(file))
     check_loads(dictionary, loads)
     checker.check_request(dictionary, expand(loads), requested)
-    Build { sendings: contacts.map(listed => check_sending(listed, loads)), files, loads }
+    Build {
+      sendings: contacts.map(listed => check_sending(listed, loads, send_after)),
+      files,
+      loads,
+    }
   } catch Flaw { message } {
     panic("the loads failed their own check: {message}")
   }

@@ -355,14 +355,21 @@ test "wherever a week is cut, its loads pass the check only if the model says th
 }
 
 // Sends the activities in `start..end` through each contact, a tick at a time.
-fn model_sending(week: [Activity], start: Int, end: Int, ground: [Contact]) -> Sending? {
+fn model_sending(
+  week: [Activity],
+  start: Int,
+  end: Int,
+  ground: [Contact],
+  send_after: Ticks?,
+) -> Sending? {
   earlier = model_runs(week[..start])
   bytes = model_room(week[start..end]).bytes
   var ways = List<Sending>()
   for contact in ground {
-    var ticks = List<sequences.Ticks>()
+    var ticks = List<Ticks>()
     for tick in contact.first..=contact.last {
       if tick >= week[start].tick() or earlier.any(run => run.tick >= tick) { continue }
+      if send_after is some(busy) and tick <= busy { continue }
       ticks.push(tick)
       if ticks.size * contact.rate >= bytes {
         ways.push(Sending { station: contact.station, from: ticks[0], to: tick, backups: 0 })
@@ -380,13 +387,18 @@ fn model_sending(week: [Activity], start: Int, end: Int, ground: [Contact]) -> S
 type Split { counts: List<Int>, sendings: List<Sending> }
 
 // Returns every split that can be sent, of every start of the week.
-fn model_splits(week: [Activity], limits: Room, ground: [Contact]) -> List<Split> {
+fn model_splits(
+  week: [Activity],
+  limits: Room,
+  ground: [Contact],
+  send_after: Ticks?,
+) -> List<Split> {
   var splits: List<Split> = [Split { counts: [], sendings: [] }]
   for end in 1..=week.size {
     if not model_may_stop(week, end) { continue }
     for start in 0..end {
       if not model_fits(week[start..end], limits) { continue }
-      sending = model_sending(week, start, end, ground) else continue
+      sending = model_sending(week, start, end, ground, send_after) else continue
       earlier = splits.filter(split => split.counts.sum() == start)
       for Split { counts, sendings } in earlier {
         splits.push(Split { counts: counts + [end - start], sendings: sendings + [sending] })
@@ -400,27 +412,32 @@ fn model_splits(week: [Activity], limits: Room, ground: [Contact]) -> List<Split
 // What the contacts do to a week's build.
 type Change = same_refusal | no_first_load | no_later_load | same_cuts | other_cuts | more_loads
 
-fn compare_with_contacts(listed: [Activity], limits: Room, ground: List<Contact>) -> Change {
+fn compare_with_contacts(
+  listed: [Activity],
+  limits: Room,
+  ground: List<Contact>,
+  send_after: Ticks?,
+) -> Change {
   (codec, week) = mission(listed, limits)
   without = build(codec, week) catch mistake {
-    expect build(codec, week, ground) fails Mistake { line, message }
+    expect build(codec, week, ground, send_after) fails Mistake { line, message }
       and Mistake { line, message } == mistake
     return :same_refusal
   }
 
   in_order = listed.sorted_by(activity => activity.beat)
-  splits = model_splits(in_order, limits, ground)
+  splits = model_splits(in_order, limits, ground, send_after)
   best = splits.max_by(split => (split.counts.sum(), -split.counts.size, split.counts[..]))
     else panic("the empty start can always be sent")
   if in_order.get(best.counts.sum()) is some(stuck) {
     position = listed.find(stuck) else panic("it was listed")
-    expect build(codec, week, ground) fails Mistake { line, message }
+    expect build(codec, week, ground, send_after) fails Mistake { line, message }
       and line == position + 1
       and message == "no contact can carry the activity at tick {stuck.tick()}"
     return if best.counts.is_empty() { :no_first_load } else { :no_later_load }
   }
 
-  built = build(codec, week, ground)
+  built = build(codec, week, ground, send_after)
   expect built.loads.map(load => load.schedule.calls.size) == best.counts
   expect built.sendings == best.sendings
   expect expand(built.loads).map(event => "{event.tick} {event.show(codec.dictionary)}")
@@ -438,9 +455,10 @@ fn random_contact(edit rng: random.Rng, station: Str) -> Contact {
 }
 
 test "agrees with the model on weeks with contacts, whatever they do to the build" {
+  follows_on = each(false, true)
   harmless = [Kind.mark, Kind.flash, Kind.echo, Kind.swap, Kind.cycle]
   var rng = random.new(3), changes = List<Change>()
-  for _ in 0..2000 {
+  for _ in 0..4000 {
     // Only one activity may be a hazard, so that most weeks get as far as the contacts.
     var week = List.filled_by(8, _ => random_activity(edit rng))
     for at in 1..week.size { week[at].kind = harmless[rng.below(harmless.size)] }
@@ -451,7 +469,8 @@ test "agrees with the model on weeks with contacts, whatever they do to the buil
     }
 
     ground = List.filled_by(rng.below(8), at => random_contact(edit rng, "S{at}"))
-    changes.push(compare_with_contacts(week, limits, ground))
+    send_after: Ticks? = if follows_on { rng.below(60) } else { none }
+    changes.push(compare_with_contacts(week, limits, ground, send_after))
   }
 
   for kind in Change.all { expect changes.count(change => change == kind) >= 50 }
@@ -460,7 +479,7 @@ test "agrees with the model on weeks with contacts, whatever they do to the buil
 // What becomes of a week that's cut at a tick.
 type CutOutcome = too_early | inside_activity | part_refused | part_built | nothing_left_out
 
-fn compare_up_to(listed: [Activity], limits: Room, tick: sequences.Ticks) -> CutOutcome {
+fn compare_up_to(listed: [Activity], limits: Room, tick: Ticks) -> CutOutcome {
   (codec, week) = mission(listed, limits)
   trimmed = listed.filter(activity => activity.tick() <= tick)
   if trimmed.is_empty() {

@@ -4,6 +4,7 @@ import ./dictionary { Dictionary, Room }
 import ./equipment { Hazard, ends_safe, meets_needs }
 import ./load_file { Flaw, Load }
 import ./schedule { Event, Schedule }
+import ./sequences { Ticks }
 
 // Checks one load by itself, since the one after it may never arrive.
 pub fn check_load(dictionary: Dictionary, load: Load) {
@@ -111,21 +112,31 @@ pub spec fn arrives_in_time(contacts: [Contact], loads: [Load], at: Int, sending
     and every call in load.schedule.calls { sending.to < call.tick }
 }
 
-// Returns how each load is sent. The loads have already passed `check_loads`.
-pub fn check_sending(contacts: [Contact], loads: [Load]) -> List<Sending> {
+// Returns how each load is sent. The loads have already passed `check_loads`. Load 1 is sent as if
+// a load before it had ended at `send_after`.
+pub fn check_sending(contacts: [Contact], loads: [Load], send_after: Ticks?) -> List<Sending> {
   claim succeeds
     == (loads[0].label.number == 1 and every at, load in loads {
-      any contact in contacts { contact.can_carry(gap_before(loads, at), load.bytes) }
+      any contact in contacts {
+        contact.can_carry(gap_before(loads, at, send_after), load.bytes)
+      }
     })
 
   claim if succeeds {
     result.size == loads.size and every at, load in loads {
-      choose(contacts, gap_before(loads, at), load.bytes) == result[at]
+      choose(contacts, gap_before(loads, at, send_after), load.bytes) == result[at]
     }
   }
 
   claim if succeeds {
     every at, sending in result { arrives_in_time(contacts, loads, at, sending) }
+  }
+
+  // Every way to send a load is after that tick, whether it's the chosen one or a backup.
+  claim if succeeds and send_after is some(busy) {
+    every at, sending in result {
+      busy < sending.from and busy < gap_before(loads, at, send_after).first
+    }
   }
 
   if loads[0].label.number != 1 {
@@ -137,7 +148,7 @@ pub fn check_sending(contacts: [Contact], loads: [Load]) -> List<Sending> {
     invariant sendings.size == at
       and every i in 0..at { arrives_in_time(contacts, loads, i, sendings[i]) }
 
-    sending = choose(contacts, gap_before(loads, at), load.bytes)
+    sending = choose(contacts, gap_before(loads, at, send_after), load.bytes)
       else fail Flaw { message: "no contact can carry load {load.label.number}" }
     prove if at > 0 { sendings[at - 1].from <= sending.from }
     prove every i in 0..at { loads[i].schedule.ends_before(sending.from) }
@@ -147,11 +158,13 @@ pub fn check_sending(contacts: [Contact], loads: [Load]) -> List<Sending> {
   sendings
 }
 
-fn gap_before(loads: [Load], at: Size) -> Gap {
-  claim result.first == if at > 0 { loads[at - 1].schedule.last_tick() + 1 } else { 0 }
-  claim result.last == loads[at].schedule.first_tick() - 1
+fn gap_before(loads: [Load], at: Size, send_after: Ticks?) -> Gap {
+  claim every tick: Int {
+    busy_until: Int = if at > 0 { loads[at - 1].schedule.last_tick() } else { send_after else -1 }
+    (result.first <= tick <= result.last) == (busy_until < tick < loads[at].schedule.first_tick())
+  }
 
-  previous_end = if at > 0 { loads[at - 1].schedule.last_tick() } else { none }
+  previous_end = if at > 0 { loads[at - 1].schedule.last_tick() } else { send_after }
   Gap.between(previous_end, loads[at].schedule.first_tick())
 }
 

@@ -46,6 +46,10 @@ pub data Gap { first: Ticks, last: Int }
 
 // `previous_end` is the last tick of the load before, if there is one.
 pub fn Gap.between(previous_end: Ticks?, next_start: Ticks) -> Gap {
+  claim never panics
+
+  // No tick comes after the last possible one.
+  if previous_end == Int.max_value() { return Gap { first: Int.max_value(), last: -1 } }
   Gap { first: if previous_end is some(end) { end + 1 } else { 0 }, last: next_start - 1 }
 }
 

@@ -166,7 +166,7 @@ fn run_build(options: BuildOptions) {
   claim before save_loads(_, saved) {
     options.contacts is none
       or (last contacts.parse returned listed
-        and checker.check_sending(listed, saved.loads) succeeds)
+        and checker.check_sending(listed, saved.loads, options.send_after?.tick) succeeds)
   }
 
   // No load is to be sent while an earlier build may still be running.
@@ -196,7 +196,7 @@ fn run_build(options: BuildOptions) {
   week = read_week(codec.dictionary, options.sequences, options.activities)
   ground = read_contacts(options.contacts)
   cut = cut_week(options.activities, week, options.until)
-  built = builder.build(codec, cut.kept, ground) catch mistake {
+  built = builder.build(codec, cut.kept, ground, options.send_after?.tick) catch mistake {
     fail refusal(options.activities, mistake)
   }
 
@@ -223,7 +223,8 @@ fn run_check(options: CheckOptions) {
   // Given contacts, loads only pass if the ones that were read can carry them.
   claim before report.verdict(passed) {
     options.contacts is none
-      or (last contacts.parse returned listed and checker.check_sending(listed, passed) succeeds)
+      or (last contacts.parse returned listed
+        and checker.check_sending(listed, passed, options.send_after?.tick) succeeds)
   }
 
   // No load is to be sent while an earlier build may still be running.
@@ -271,7 +272,9 @@ fn run_check(options: CheckOptions) {
       checker.check_request(known, checker.expand(loads), requested.kept.schedule.timeline())
     }
 
-    if ground is some(listed) { sendings = checker.check_sending(listed, loads) }
+    if ground is some(listed) {
+      sendings = checker.check_sending(listed, loads, options.send_after?.tick)
+    }
   } catch Flaw { message } {
     fail Failure.refused(message)
   }

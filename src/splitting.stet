@@ -5,6 +5,7 @@ import ./equipment { Equipment, ends_safe }
 import ./load_file { Meter }
 import ./route { Stranded }
 import ./schedule { Event, Schedule, in_tick_order }
+import ./sequences { Ticks }
 
 // The calls in `start..end` don't fit in one load, and it isn't safe to stop among them.
 pub data NoSafeStop { start: Size, end: Size }
@@ -118,6 +119,7 @@ pub fn split_for_contacts(
   week: Schedule,
   events: [Event],
   contacts: [Contact],
+  send_after: Ticks?,
 ) -> List<Schedule> {
   proved require in_tick_order(events)
 
@@ -135,7 +137,7 @@ pub fn split_for_contacts(
 
   stops: List<Size> = [0] + safe_stops(dictionary, week, events) + [week.calls.size]
   last = stops.size - 1
-  capacities = List.filled_by(last, at => capacity(contacts, gap_at(week, stops, at)))
+  capacities = List.filled_by(last, at => capacity(contacts, gap_at(week, stops, at, send_after)))
   var meter = Meter(dictionary, week)
   chosen = route.best(last, (from, to) => {
     room = meter.room(stops[from], stops[to])
@@ -156,8 +158,8 @@ pub fn split_for_contacts(
 
 // Returns when a load that starts at this stop can be sent. That doesn't depend on where the load
 // before it starts, since its last command is always after the previous stop.
-fn gap_at(week: Schedule, stops: [Size], at: Size) -> Gap {
+fn gap_at(week: Schedule, stops: [Size], at: Size, send_after: Ticks?) -> Gap {
   earlier = week.calls[stops[max(at - 1, 0)]..stops[at]]
-  previous_end = earlier.map(call => call.last_tick(week.sequences)).max()
+  previous_end = earlier.map(call => call.last_tick(week.sequences)).max() else send_after
   Gap.between(previous_end, week.calls[stops[at]].tick)
 }
