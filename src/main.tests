@@ -741,3 +741,23 @@ test "a tick to send after is only taken with contacts" with scenarios {
     }
   })
 }
+
+test "a dictionary that has lost its last line can't hide that the heater is on" with scenarios {
+  with_tool(() => {
+    expect run_command(build).exit_code == 0
+    write_file("dictionary", samples.dictionary_text.trim_suffix("  sets heater=$level\n"))
+    write_file("week", "5 HEATER level=high")
+    expect run_command(each(build + "2", check_both))
+      == refused("dictionary:11: no command sets heater")
+    expect read_file_bytes("loads2/load-001.bin") is none
+  })
+}
+
+test "a state that's needed but never set is refused" with scenarios {
+  with_two_loads("", () => {
+    write_file("dictionary", camera_dictionary.replace("  sets camera=$power\n", ""))
+    write_file("week", "5 CAMERA power=on")
+    expect run_command(each(build + "2", check_both))
+      == refused("dictionary:4: no command sets camera")
+  })
+}
