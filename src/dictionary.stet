@@ -52,6 +52,13 @@ pub fn Dictionary.find_command(self, name: Str) -> Size? {
 type Limit = sequence_slots | call_slots | bytes
 
 pub fn parse(text: Str) -> Dictionary {
+  // A state that nothing sets would always be reported as safe, whatever the equipment does.
+  claim if succeeds {
+    every state in 0..result.states.size {
+      any command in result.commands { command.sets.has(state) }
+    }
+  }
+
   var limits = Map<Limit, Int>(), states = List<State>(), commands = List<Command>()
   for line in source.lines(text) {
     match line.first {

@@ -87,3 +87,28 @@ test "every limit is required, and details follow a command" {
   expect parse("limit bytes 1k") fails Mistake { message: "'1k' isn't a number", .. }
   expect parse("arg x 1..2") fails Mistake { line: 1, message: "arg has to follow a command" }
 }
+
+test "whichever sets lines are lost, each state is still set, or the first that isn't is named" {
+  var lines: List<Text> = samples.dictionary_text.lines().map(line => copy line)
+  for edit line in lines {
+    if line.starts_with("  sets ") and each(false, true) { line.clear() }
+  }
+
+  text = lines.join("\n")
+  names = ["camera", "shutter", "pointing", "radio", "heater"]  // on lines 7 to 11
+  if names.find_where(name => not text.contains("sets {name}=")) is some(at) {
+    expect parse(text) fails Mistake { line, message }
+      and line == 7 + at
+      and message == "no command sets {names[at]}"
+  } else {
+    expect parse(text) succeeds
+  }
+}
+
+test "a missing limit is reported before a state that nothing sets" {
+  expect parse(start) fails Mistake { line: 4, message: "no command sets lamp" }
+  expect parse(start.replace("limit bytes 99", "")) fails Mistake {
+    line: none,
+    message: "limit bytes is missing",
+  }
+}
