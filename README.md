@@ -43,6 +43,8 @@ The dictionary:
       arg ms 1..5000                # a whole number, with both ends allowed
       needs camera=on               # refused at any other time
 
+Some command has to set each state, or it would always look safe. The first state that none sets is refused, as in `dictionary.txt:11: no command sets heater`, once the dictionary has no other mistake.
+
 The sequences, whose times count from their start:
 
     sequence SNAP ms
@@ -54,6 +56,8 @@ The activities, in any order. Each calls a sequence or one command:
 
     3600 SNAP ms=40
     9000 CAMERA power=off
+
+Apart from a state that nothing sets, text that's lost from any input goes unnoticed if what's left is valid. That could be a `needs` line, one of two `sets` lines for a state, an activity, or the last digit of `kbps=2048`.
 
 ## Ground contacts
 
@@ -127,6 +131,7 @@ The loads don't record the tick, so `check` needs it too.
 **Proved, for every input.** The proofs cover runs that finish, and don't rule out a panic. They speak of a load as this program reads it. That it reads the bytes as FORMAT.md says is only tested.
 
 Reading the inputs:
+- A dictionary is only accepted if each of its states is set by some command.
 - Each line of the activities becomes one timed call, with the tick, name and values that are written there, and there are no other calls. Calls at one tick keep the order of their lines.
 - Each line of a sequence becomes one step, in order, with the time, command, constants and parameters that are written there.
 - Each line of the contacts becomes one contact, in order, as it's written.

@@ -60,10 +60,14 @@ pub fn parse(text: Str) -> Dictionary {
   }
 
   var limits = Map<Limit, Int>(), states = List<State>(), commands = List<Command>()
+  var state_lines = List<Int>()
   for line in source.lines(text) {
     match line.first {
       "limit" => add_limit(edit limits, line)
-      "state" => states.push(parse_state(line, states))
+      "state" => {
+        states.push(parse_state(line, states))
+        state_lines.push(line.number)
+      }
       "command" => commands.push(parse_command(line, commands))
       "arg" => commands[latest(commands, line)].add_argument(line)
       "needs" => commands[latest(commands, line)].add_need(line, states)
@@ -76,6 +80,12 @@ pub fn parse(text: Str) -> Dictionary {
     sequence_slots: required(limits, :sequence_slots),
     call_slots: required(limits, :call_slots),
     bytes: required(limits, :bytes),
+  }
+
+  for at, state in states {
+    if not commands.any(command => command.sets.has(at)) {
+      fail Mistake { line: state_lines[at], message: "no command sets {state.name}" }
+    }
   }
 
   Dictionary { limits: room, states, commands }
