@@ -761,3 +761,23 @@ test "a state that's needed but never set is refused" with scenarios {
       == refused("dictionary:4: no command sets camera")
   })
 }
+
+test "load 1 of the whole week doesn't pass as its first day" with scenarios {
+  with_tool(() => {
+    expect run_command(build).exit_code == 0
+    timeline = run_command("check dictionary loads/load-001.bin").stdout.cut_text("Passed").0
+    expect run_command(check_first + " --until 86399") == CommandResult {
+      ..refused("--activities needs all 2 loads of the build"),
+      stdout: timeline,
+    }
+  })
+}
+
+test "part of a build that can be sent still doesn't pass as requested" with scenarios {
+  with_two_loads(three_contacts, () => {
+    expect run_command(check_first + by_contacts + " --until 2070") == CommandResult {
+      ..refused("--activities needs all 2 loads of the build"),
+      stdout: first_timeline,
+    }
+  })
+}
