@@ -38,6 +38,13 @@ claim before report.request_verdict() {
     and checker.same_commands(checker.expand(passed), cut.kept.schedule.timeline())
 }
 
+// And only if they're a whole build, so that no other load of it can run anything more.
+claim before report.request_verdict() {
+  last report.verdict(passed) returned _ and every at, load in passed {
+    load.label.number == at + 1 and load.label.count == passed.size
+  }
+}
+
 // The activities that are counted as left out are all of those that the cut didn't keep.
 claim before report.left_out(counted) { last cutoff.cut returned cut and cut.left_out == counted }
 

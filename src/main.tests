@@ -781,3 +781,54 @@ test "part of a build that can be sent still doesn't pass as requested" with sce
     }
   })
 }
+
+test "only a whole build passes as requested, even if a part runs just the activities"
+    with scenarios {
+  from = each(0..3)
+  to = each(from + 1..=3)
+  with_camera(snapshots(3), "", () => {
+    write_file("dictionary", camera_dictionary.replace("call_slots 3", "call_slots 1"))
+    expect run_command(build).exit_code == 0
+    var check_part = "check dictionary"
+    for at in from..to { check_part.add(" loads/load-00{at + 1}.bin") }
+    alone = run_command(check_part)
+    expect alone.exit_code == 0
+
+    // The later activities are either cut off by the tick, or aren't listed.
+    (listed, options) = each((3, " --until {1000 * to + 70}"), (to, ""))
+    write_file("week", snapshots(3).lines()[from..listed].join("\n"))
+    checked = run_command(check_part + against_week + options)
+    if to - from == 3 {
+      expect checked.exit_code == 0 and checked.stdout.contains("exactly those requested")
+    } else {
+      expect checked == CommandResult {
+        ..refused("--activities needs all 3 loads of the build"),
+        stdout: alone.stdout.cut_text("Passed").0,
+      }
+    }
+  })
+}
+
+test "the check's other failures come before the need for a whole build" with scenarios {
+  (number, week, options, message) = each(
+    (1, snapshots(2), by_contacts, "no contact can carry load 1"),
+    (
+      2,
+      "3000 SNAP ms=30\n4000 SNAP ms=40",
+      by_contacts,
+      "--contacts needs the loads from load 1 on",
+    ),
+    (
+      1,
+      snapshots(1),
+      "",
+      "the loads run CAMERA power=on at tick 2000 where the activities ask for nothing more",
+    ),
+  )
+
+  with_two_loads("", () => {
+    write_file("week", week)
+    checked = run_command("check dictionary loads/load-00{number}.bin" + against_week + options)
+    expect CommandResult { ..checked, stdout: "" } == refused(message)
+  })
+}
