@@ -17,12 +17,14 @@ What should `--until` do when an activity is still running after the tick, or th
 11. Given `--until`, nothing in my loads runs after the tick that I gave.
 12. Every activity is either in the loads or counted as left out.
 13. Given `--send-after`, no sending or backup uses that tick or an earlier one.
+14. Only a whole build is called "exactly those requested".
 
 ## Other rules
 - The satellite may run two commands at one tick, one after the other. The activity that started first goes first, then the one that's listed first, and a sequence's steps keep their order.
 - The week starts in the safe state.
 - Commands take no time: a state changes at its command's tick. To cover a slow move, end its sequence with a later command.
-- Part of a build passes `check`. Without `--activities`, missing loads at the start or the end only show as "1 of 2 loads checked", and the exit code is 0. With `--contacts`, the part has to start at load 1.
+- Without `--activities`, part of a build passes `check`: missing loads at the start or the end only show as "1 of 2 loads checked", and the exit code is 0. With `--contacts`, the part has to start at load 1.
+- With `--activities`, a part is refused for being one only if nothing else is wrong. So a part that lacks some of the requested commands is told which is the first.
 - A load may end only where every earlier activity has finished, the equipment is safe, and the next activity is at a later tick. An activity lasts from its call's tick to its last step.
 - If the activities between two such places don't fit in one load, the build stops. It never adds commands to make things safe, and never unrolls a sequence to save a slot.
 - The build also stops if the week ends unsafe, if a command's `needs` isn't met, or if there are no activities.

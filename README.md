@@ -13,7 +13,7 @@ Packs a satellite's week of timed activities into binary loads that fit its slot
     load-001.bin        3000       9541        2/2    5/6  87/128
     load-002.bin       90000      95541        2/2    4/6  83/128
 
-`check` needs only the dictionary. It expands one load, or consecutive ones, into a timeline, tracks the states, and fails if a load is damaged, too large or unsafe. Given the sequences and activities too, it also fails unless the loads run exactly those.
+`check` needs only the dictionary. It expands one load, or consecutive ones, into a timeline, tracks the states, and fails if a load is damaged, too large or unsafe. Given the sequences and activities too, it also fails unless the loads run exactly those, and are a whole build: `--activities needs all 2 loads of the build`.
 
     load 1 of 2
       3000  HEATER level=low               -> heater=low
@@ -100,7 +100,7 @@ Both commands take `--until TICK`, for when only the first days are approved. Th
 
 Every input is still read whole, so a malformed line or an argument out of range is refused wherever it is. Beyond that, what's left out isn't judged: it takes no room and no contact, and its `needs` don't have to be met.
 
-`check` takes `--until` only with `--activities`. It fails unless the loads run exactly that part of the week, and otherwise ends with the same line.
+`check` takes `--until` only with `--activities`. It fails unless the loads are a whole build that runs exactly that part of the week, and otherwise ends with the same line.
 
 No activity is cut in two, and the last load still has to end safe. So either command refuses a tick that's before every activity or inside one, and `build` stops if the equipment isn't safe there:
 
@@ -145,7 +145,7 @@ Checking loads:
 - A file is read as a load only if its checksum is right and it has this dictionary's fingerprint. It's only unpacked if it's within the byte limit, and its timeline is only printed if it's within all three limits.
 - A load that has been read passes by itself exactly when it's within all three limits and, starting from the safe state, meets every command's `needs` and ends safe.
 - Several loads pass together exactly when each does, they have the same build id and total, their numbers are consecutive, and each finishes before the next one's first call. They needn't be all of a build's loads.
-- `check` only says "Passed" for loads that passed. It only says "exactly those requested" if those same loads expand to the activities' commands, arguments and ticks, in the same order. With `--until`, those are the activities that are kept.
+- `check` only says "Passed" for loads that passed. It only says "exactly those requested" if those same loads are all of their build's, and expand to the activities' commands, arguments and ticks, in the same order. With `--until`, those are the activities that are kept.
 
 With `--contacts`:
 - Loads pass the check of sending exactly when they start at load 1 and some contact can carry each. A load then arrives whole in one contact, after every command of the earlier loads and before any of its own calls. No others are saved or said to have passed.

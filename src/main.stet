@@ -282,6 +282,8 @@ fn run_check(options: CheckOptions) {
     if ground is some(listed) {
       sendings = checker.check_sending(listed, loads, options.send_after?.tick)
     }
+
+    if cut is not none { checker.check_whole(loads) }
   } catch Flaw { message } {
     fail Failure.refused(message)
   }
