@@ -555,13 +555,48 @@ test "a tick that's too early, inside an activity or unsafe stops the build" wit
     (2069, "week:2: can't stop at tick 2069: this activity runs from tick 2000 to 2070"),
     (
       3500,
-      "week:3: CAMERA at tick 3000 leaves camera=on, and nothing restores the safe camera=off",
+      "week:3: can't stop at tick 3500: CAMERA at tick 3000 leaves camera=on,"
+        + " and the safe state is camera=off",
     ),
   )
 
   options = each("", by_contacts)
   with_camera(snapshots(2) + "3000 CAMERA power=on\n4000 CAMERA power=off", three_contacts, () => {
     expect run_command(build + options + " --until {tick}") == refused(message)
+    expect read_file_bytes("loads/load-001.bin") is none
+  })
+}
+
+test "a tick that comes before the heater is turned off is blamed, and not the week"
+    with scenarios {
+  with_tool(() => {
+    expect run_command(build + " --until 3690") == refused(
+      "week:3: can't stop at tick 3690: HEATER at tick 3000 leaves heater=low,"
+        + " and the safe state is heater=off"
+    )
+  })
+}
+
+test "an unsafe end is only blamed on the tick if something is left out" with scenarios {
+  (week, message) = each(
+    (
+      snapshots(1) + "3000 CAMERA power=on\n3500 EXPOSE ms=30\n4000 CAMERA power=off",
+      "week:2: can't stop at tick 3600: CAMERA at tick 3000 leaves camera=on,"
+        + " and the safe state is camera=off",
+    ),
+    (
+      "3601 EXPOSE ms=1\n5 CAMERA power=on",
+      "week:2: can't stop at tick 3600: CAMERA at tick 5 leaves camera=on,"
+        + " and the safe state is camera=off",
+    ),
+    (
+      "5 CAMERA power=on",
+      "week:1: CAMERA at tick 5 leaves camera=on, and nothing restores the safe camera=off",
+    ),
+  )
+
+  with_camera(week, "", () => {
+    expect run_command(build + " --until 3600") == refused(message)
     expect read_file_bytes("loads/load-001.bin") is none
   })
 }
