@@ -476,8 +476,49 @@ test "agrees with the model on weeks with contacts, whatever they do to the buil
   for kind in Change.all { expect changes.count(change => change == kind) >= 50 }
 }
 
+fn Order.sets(self, state: Str) -> Power? {
+  match self {
+    :lamp(power) => if state == "lamp" { power } else { none }
+    :power(lamp, fan) => if state == "lamp" { lamp } else { fan }
+    :rest => if state == "fan" { :off } else { none }
+    :mark(_, _) | :snap => none
+  }
+}
+
+// Blames the first state that's on at the tick. "Nothing restores" it only if nothing comes later.
+fn model_unsafe_stop(listed: [Activity], tick: Ticks) -> Mistake {
+  var runs = List<(Run, Int)>()
+  for at, activity in listed {
+    for run in activity.runs() { runs.push((run, at)) }
+  }
+
+  runs.sort_by(((run, at)) => (run.tick, listed[at].beat))
+  for state in ["lamp", "fan"] {
+    (run, at) = runs.last_where(((each, _)) => each.tick <= tick and each.order.sets(state) != none)
+      else continue
+    if run.order.sets(state) == :off { continue }
+    blame = "{run.order.name.upper_ascii()} at tick {run.tick} leaves {state}=on"
+    message = if listed.any(activity => activity.tick() > tick) {
+      "can't stop at tick {tick}: {blame}, and the safe state is {state}=off"
+    } else {
+      "{blame}, and nothing restores the safe {state}=off"
+    }
+
+    return Mistake { line: at + 1, message }
+  }
+
+  panic("everything is off")
+}
+
 // What becomes of a week that's cut at a tick.
-type CutOutcome = too_early | inside_activity | part_refused | part_built | nothing_left_out
+type CutOutcome =
+  | too_early
+  | inside_activity
+  | unsafe_stop
+  | unsafe_week
+  | part_refused
+  | part_built
+  | nothing_left_out
 
 fn compare_up_to(listed: [Activity], limits: Room, tick: Ticks) -> CutOutcome {
   (codec, week) = mission(listed, limits)
@@ -498,7 +539,14 @@ fn compare_up_to(listed: [Activity], limits: Room, tick: Ticks) -> CutOutcome {
   expect cut.left_out.map(call => Int(call.tick))
     == listed.map(activity => activity.tick()).filter(start => start > tick).sorted()
 
-  if compare_with_model(trimmed, limits) is :refused(refusal) {
+  outcome = compare_with_model(trimmed, limits)
+  if outcome == :refused(:left_unsafe) {
+    expect build(codec, cut.kept) fails Mistake { line, message }
+      and Mistake { line, message } == model_unsafe_stop(listed, tick)
+    return if cut.left_out.is_empty() { :unsafe_week } else { :unsafe_stop }
+  }
+
+  if outcome is :refused(refusal) {
     _ = expect_refusal(codec, cut.kept, refusal)
     return :part_refused
   }
