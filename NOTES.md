@@ -1,7 +1,7 @@
 # Notes
 
 ## Open questions
-What should `--until` do when an activity is still running after the tick, or the equipment isn't safe there? Loads that ran just the commands up to that tick would break rule 5 or rule 1, so for now it's refused, and the operator picks another tick. It could go back to the last safe stop instead, but a build would then succeed without commands that were approved.
+None.
 
 ## Rules that must always hold
 1. Every load leaves the equipment in its safe state, so nothing is left on if the next one never arrives.
@@ -15,7 +15,7 @@ What should `--until` do when an activity is still running after the tick, or th
 9. If any safe split can be sent, my week is built, in the fewest loads.
 10. Contacts only change where the week is cut. Every rule above still holds.
 11. Given `--until`, nothing in my loads runs after the tick that I gave.
-12. Every activity is either in the loads or counted as left out.
+12. Every activity is either in the loads or counted as left out. A build never succeeds without the commands that I approved, which with `--until` are those up to the tick.
 13. Given `--send-after`, no sending or backup uses that tick or an earlier one.
 14. Only a whole build is called "exactly those requested".
 
@@ -33,6 +33,7 @@ What should `--until` do when an activity is still running after the tick, or th
 - The activity that "no contact can carry" is the first after the longest start of the week that can be split and sent. That start ends where a load may end.
 - The contacts are read after the other files, and before the week or the loads are judged. So `check` prints no timeline if they have a mistake.
 - A contact that's listed twice counts twice, so it's its own backup.
+- If some activities are left out, an unsafe end is blamed on the `--until` tick, whether or not they'd have made it safe.
 - If several activities run across the `--until` tick, the one that starts first is named. That's reported before an unmet `needs` or an unsafe end.
 - `--until` is applied after every file has been read, including the contacts and the loads, and before anything else is judged. So `check` prints no timeline if the tick is inside an activity or before them all.
 - An activity that would end after the last possible tick is a malformed line, so it's refused even if `--until` leaves it out.

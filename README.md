@@ -106,7 +106,9 @@ No activity is cut in two, and the last load still has to end safe. So either co
 
     week.txt: there are no activities up to tick 999
     week.txt:7: can't stop at tick 9100: this activity runs from tick 9000 to 9541
-    week.txt:3: HEATER at tick 3000 leaves heater=low, and nothing restores the safe heater=off
+    week.txt:3: can't stop at tick 3690: HEATER at tick 3000 leaves heater=low, and the safe state is heater=off
+
+It never goes back to an earlier tick. If nothing is left out, an unsafe end is the week's own mistake, and is reported as it is without the option.
 
 ## A follow-on build
 
@@ -165,7 +167,7 @@ With `--until`:
 - That the dictionary is read as it's written, that each sequence gets the lines below its heading, and that valid input is accepted.
 - That a week is built whenever it can be split, in the fewest loads, and that each activity is still whole in its file. Generated weeks are compared with a model that tries every split, on a mission with two states, `needs`, and pairs of arguments and parameters. A week of 355,000 commands is compared with awk.
 - That with contacts, a week is built whenever a safe split can be sent, in the fewest loads and with ties broken as above, and otherwise gets the right refusal. Random weeks are compared with a model that tries every split and sends a tick at a time, with and without `--send-after`. The search is also tried on every pattern of up to eight stops, and the sizes that it plans with are compared with the encoder's.
-- That `--until` gives the same files as a week that's trimmed by hand, and that their calls and the count left out add up to the week's activities. Random weeks are compared with the model, and three days of the large week with awk. Reading the option's digits is only tested too.
+- That `--until` gives the same files as a week that's trimmed by hand, and that their calls and the count left out add up to the week's activities. Random weeks are compared with the model, as is the refusal of an unsafe stop, and three days of the large week with awk. Reading the option's digits is only tested too.
 - That a week of 100,000 activities builds in seconds, with 1,000 contacts or one that lasts all week.
 - That several loads' timelines are joined in turn, each once. It's proved that joining them loses no command and invents none.
 - That the bytes and the fingerprint follow FORMAT.md, that the checksum notices a flipped bit or a cut, and that malformed files are refused.

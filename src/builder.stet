@@ -73,7 +73,7 @@ pub fn build(
 
   dictionary = codec.dictionary
   requested = week.schedule.timeline()
-  equipment.check(dictionary, requested) catch Hazard { call, message } {
+  equipment.check(dictionary, requested, week.cut_at) catch Hazard { call, message } {
     fail Mistake { line: week.lines[call], message }
   }
 

@@ -564,7 +564,7 @@ fn compare_up_to(listed: [Activity], limits: Room, tick: Ticks) -> CutOutcome {
 test "agrees with the model on weeks that are cut at a tick, or just beside one" {
   limits = Room { sequence_slots: 3, call_slots: 3, bytes: 70 }
   var rng = random.new(4), outcomes = List<CutOutcome>()
-  for _ in 0..2000 {
+  for _ in 0..3000 {
     week = List.filled_by(6, _ => random_activity(edit rng))
     outcomes.push(compare_up_to(week, limits, 20 * rng.below(24) + 19 + rng.below(3)))
   }

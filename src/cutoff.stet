@@ -22,6 +22,11 @@ pub fn cut(take week: Week, until: Ticks?) -> Cut {
       and every call in result.left_out { call.tick > last }
   }
 
+  // What's kept only counts as cut short if something is left out.
+  claim if succeeds and until is not none {
+    result.kept.cut_at == if result.left_out.is_empty() { none } else { until }
+  }
+
   // What's kept runs all of the week's commands up to the tick, and nothing else.
   claim if succeeds and until is some(last) {
     every event: Event {
@@ -53,6 +58,7 @@ pub fn cut(take week: Week, until: Ticks?) -> Cut {
     }
   }
 
-  kept = Week { schedule: whole.portion(0, count), lines: copy week.lines[..count] }
+  cut_at = if count < whole.calls.size { until } else { none }
+  kept = Week { schedule: whole.portion(0, count), lines: copy week.lines[..count], cut_at }
   Cut { kept, left_out: copy whole.calls[count..] }
 }

@@ -1,6 +1,7 @@
 // Tracks the equipment's states as commands run. Every run starts from the safe state.
 import ./dictionary { Dictionary, Need }
 import ./schedule { Event }
+import ./sequences { Ticks }
 
 // The value of each of the dictionary's states.
 pub type Equipment { pub readonly values: List<Size> }
@@ -66,7 +67,8 @@ pub fn Equipment.first_unsafe(self, dictionary: Dictionary) -> Size? {
 }
 
 // Fails unless each command finds the states that it needs, and the last leaves them all safe.
-pub fn check(dictionary: Dictionary, events: [Event]) {
+// If the timeline was cut short at a tick, then an unsafe end is blamed on that.
+pub fn check(dictionary: Dictionary, events: [Event], cut_at: Ticks? = none) {
   claim succeeds == (meets_needs(dictionary, events) and ends_safe(dictionary, events))
 
   var equipment = Equipment(dictionary)
@@ -83,7 +85,7 @@ pub fn check(dictionary: Dictionary, events: [Event]) {
   }
 
   if equipment.first_unsafe(dictionary) is some(state) {
-    fail left_unsafe(dictionary, events, state, equipment.values[state])
+    fail left_unsafe(dictionary, events, state, equipment.values[state], cut_at)
   }
 }
 
@@ -94,11 +96,23 @@ fn unmet_need(dictionary: Dictionary, event: Event, need: Need, found: Size) -> 
   Hazard { call: event.call, message }
 }
 
-fn left_unsafe(dictionary: Dictionary, events: [Event], position: Size, found: Size) -> Hazard {
+fn left_unsafe(
+  dictionary: Dictionary,
+  events: [Event],
+  position: Size,
+  found: Size,
+  cut_at: Ticks?,
+) -> Hazard {
   state = dictionary.states[position]
   event = events.last_where(each => dictionary.commands[each.command].sets.has(position))
     else panic("only a command can make a state unsafe")
-  message = "{dictionary.commands[event.command].name} at tick {event.tick}"
-    + " leaves {state.show(found)}, and nothing restores the safe {state.show(state.safe)}"
+  cause =
+    "{dictionary.commands[event.command].name} at tick {event.tick}" + " leaves {state.show(found)}"
+  safe = state.show(state.safe)
+  message = match cut_at {
+    some(tick) => "can't stop at tick {tick}: {cause}, and the safe state is {safe}"
+    none => "{cause}, and nothing restores the safe {safe}"
+  }
+
   Hazard { call: event.call, message }
 }
