@@ -1,6 +1,8 @@
 // These tests run the real main on a simulated machine.
+import file_details
 import server/scenarios {
-  CommandResult, check_all_or_nothing, check_concurrent, read_file_bytes, run_command, write_file,
+  CommandResult, check_all_or_nothing, check_concurrent, main_host, read_file_bytes, run_command,
+  write_file,
 }
 import ./samples
 
@@ -865,5 +867,64 @@ test "the check's other failures come before the need for a whole build" with sc
     write_file("week", week)
     checked = run_command("check dictionary loads/load-00{number}.bin" + against_week + options)
     expect CommandResult { ..checked, stdout: "" } == refused(message)
+  })
+}
+
+// The tests below give --out a folder that's already there.
+const me = 1000
+const colleague = 1001
+const my_group = 100
+const operators = 200
+
+data Rights { user: Int, group: Int, mode: Int }
+
+fn rights_of(path: Path) -> Rights {
+  found = main_host().run_function(() => file_details.metadata(path, follow: false))
+    else panic("it's missing")
+  Rights { user: found.user, group: found.group, mode: found.mode }
+}
+
+// Root makes the folder, and then I run the scene.
+fn with_out_folder(rights: Rights, umask: Int, scene: fn()) {
+  with_tool(() => {
+    main_host().run_function(() => {
+      file_details.chmod(".", 0o777)
+      file_details.make_folder("loads", 0o700)
+      file_details.chown("loads", rights.user, rights.group)
+      file_details.chmod("loads", rights.mode)
+    })
+
+    main_host().edit_disk((edit disk) => {
+      disk.user = me
+      disk.group = my_group
+      disk.default_umask = umask
+    })
+
+    scene()
+  })
+}
+
+const shared_folder = Rights { user: me, group: operators, mode: 0o2770 }
+
+test "a shared folder stays shared, and the other operators can read its loads" with scenarios {
+  with_out_folder(shared_folder, 0o027, () => {
+    expect run_command(build).exit_code == 0
+    expect rights_of("loads") == shared_folder
+    expect rights_of("loads/load-002.bin") == Rights { user: me, group: operators, mode: 0o640 }
+  })
+}
+
+const cannot_keep = CommandResult {
+  exit_code: 2,
+  stderr: "satload: loads: can't save the loads and keep this folder as it is:"
+    + " name a new folder inside it\n",
+}
+
+test "another user's folder is left alone, and I'm told what to do" with scenarios {
+  theirs = Rights { user: colleague, group: operators, mode: 0o777 }
+  with_out_folder(theirs, 0o027, () => {
+    expect run_command(build) == cannot_keep
+    expect rights_of("loads") == theirs and read_file_bytes("loads/load-001.bin") is none
+    expect run_command(build + "/new").exit_code == 0
   })
 }
