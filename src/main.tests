@@ -1,5 +1,6 @@
 // These tests run the real main on a simulated machine.
 import file_details
+import unix
 import server/scenarios {
   CommandResult, check_all_or_nothing, check_concurrent, main_host, read_file_bytes, run_command,
   write_file,
@@ -878,10 +879,18 @@ const operators = 200
 
 data Rights { user: Int, group: Int, mode: Int }
 
-fn rights_of(path: Path) -> Rights {
-  found = main_host().run_function(() => file_details.metadata(path, follow: false))
+fn metadata_of(path: Path) -> unix.Metadata {
+  main_host().run_function(() => file_details.metadata(path, follow: false))
     else panic("it's missing")
+}
+
+fn rights_of(path: Path) -> Rights {
+  found = metadata_of(path)
   Rights { user: found.user, group: found.group, mode: found.mode }
+}
+
+fn names_in(folder: Path) -> List<Text> {
+  main_host().run_function(() => io.list(folder)).map(entry => entry.name)
 }
 
 // Root makes the folder, and then I run the scene.
@@ -927,4 +936,59 @@ test "another user's folder is left alone, and I'm told what to do" with scenari
     expect rights_of("loads") == theirs and read_file_bytes("loads/load-001.bin") is none
     expect run_command(build + "/new").exit_code == 0
   })
+}
+
+type Mode = Int where 0 <= it <= 0o7777
+type Umask = Int where 0 <= it <= 0o077
+
+// The build may only be refused if the folder isn't mine to fill.
+fn expect_folder_kept(rights: Rights, umask: Umask) {
+  with_out_folder(rights, umask, () => {
+    before = metadata_of("loads")
+    beside = names_in(".")
+    built = run_command(build)
+    expect rights_of("loads") == rights
+    expect names_in(".") == beside
+
+    if rights.user == me and rights.mode & 0o700 == 0o700 {
+      expect built.exit_code == 0
+      main_host().run_function(() => file_details.append("loads/other", [], 0o666))
+      for name in ["load-001.bin", "load-002.bin"] {
+        expect rights_of("loads/{name}") == rights_of("loads/other")
+      }
+    } else {
+      expect built == cannot_keep and metadata_of("loads") == before
+    }
+  })
+}
+
+test "whoever may use the folder, a build doesn't change that, and its loads are like any new file" (
+  mode: Mode,
+  umask: Umask,
+  is_mine: Bool,
+  is_my_group: Bool,
+) with scenarios {
+  user = if is_mine { me } else { colleague }
+  group = if is_my_group { my_group } else { operators }
+  expect_folder_kept(Rights { user, group, mode }, umask)
+  expect_folder_kept(Rights { user: me, group, mode: mode | 0o700 }, umask)
+}
+
+test "whatever fails, a shared folder stays shared, with all of the loads or none" with scenarios {
+  with_out_folder(shared_folder, 0o027, () => {
+    built = simulate(() => run_command(build))
+    expect rights_of("loads") == shared_folder
+    saved = names_in("loads")
+    expect saved == ["load-001.bin", "load-002.bin"] or (saved.is_empty() and built.exit_code != 0)
+    for name in saved { expect rights_of("loads/{name}").group == operators }
+  })
+}
+
+test "a build into a shared folder can be run again, whatever stopped it" with scenarios {
+  with_out_folder(shared_folder, 0o027, () => check_all_or_nothing(build))
+}
+
+test "two builds at once don't mix their loads in a shared folder" with scenarios {
+  other = build.replace("week", "short")
+  with_out_folder(shared_folder, 0o027, () => check_concurrent(build, other, busy: ["busy"]))
 }

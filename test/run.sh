@@ -32,6 +32,19 @@ mkdir again
 expect_exit 0 "$PROGRAM" build dictionary.txt sequences.txt week.txt --out again/
 cmp loads/load-001.bin again/load-001.bin
 
+# A shared folder stays shared. It gets a group other than this user's own, if there's one to give.
+rights() { ls -dn "$1" | awk '{ print $1, $3, $4 }'; }
+mkdir shared
+for group in 4242 $(id -G); do
+  [ "$group" != "$(id -g)" ] && chgrp "$group" shared 2> err && break
+done
+chmod 2770 shared
+before=$(rights shared)
+(umask 027; expect_exit 0 "$PROGRAM" build dictionary.txt sequences.txt week.txt --out shared)
+(umask 027; : > shared/other)
+[ "$(rights shared)" = "$before" ]
+[ "$(rights shared/load-001.bin)" = "$(rights shared/other)" ]
+
 expect_exit 2 "$PROGRAM" build dictionary.txt sequences.txt week.txt --out loads
 expect_text err 'already exists'
 
