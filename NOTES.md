@@ -18,6 +18,7 @@ None.
 12. Every activity is either in the loads or counted as left out. A build never succeeds without the commands that I approved, which with `--until` are those up to the tick.
 13. Given `--send-after`, no sending or backup uses that tick or an earlier one.
 14. Only a whole build is called "exactly those requested".
+15. A build never changes who may use my folder.
 
 ## Other rules
 - The satellite may run two commands at one tick, one after the other. The activity that started first goes first, then the one that's listed first, and a sequence's steps keep their order.
@@ -45,4 +46,5 @@ None.
 - Arguments are signed 64-bit numbers, ticks run from 0 to 2^63 - 1, and opcodes have 16 bits. Ticks are decimal, and other numbers may also be written as 0x1F, with no sign.
 - An option that's given twice is refused.
 - The same inputs always give the same bytes.
-- The folder that holds `--out` has to exist. An empty `--out` is replaced by a new folder, so it can't be `.` or a link.
+- The folder that holds `--out` has to exist.
+- An empty `--out` is replaced in one step by a folder with the same rights, so a shell that's already in it has to enter it again. Its times and its other extended attributes aren't kept.

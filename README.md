@@ -24,6 +24,14 @@ Packs a satellite's week of timed activities into binary loads that fit its slot
 
 The exit code is 1 if an input or a load is refused, and 2 for a wrong command line or a file that can't be read or written. It's 101 if standard output can't be written, or 141 for a closed pipe, and a build has saved its loads by then. A panic also gives 101.
 
+## A shared folder
+
+An empty `--out` keeps its owner, group and mode, and on Linux its access lists. Its loads get the group and the mode that any new file there would. Where that can't be done, the folder is left untouched, and the exit code is 2:
+
+    loads: can't save the loads and keep this folder as it is: name a new folder inside it
+
+That happens if the folder is another user's, if you aren't in its group, or if you can't write in it or beside it. It also happens for `.`, a link, a mount point, or a name of over 238 bytes. Give `--out loads/week-2` instead.
+
 ## The inputs
 
 They're text, and `#` starts a comment. [example/](example) has a whole mission.
@@ -173,4 +181,5 @@ With `--until`:
 - That the bytes and the fingerprint follow FORMAT.md, that the checksum notices a flipped bit or a cut, and that malformed files are refused.
 - That the saved files hold the bytes that were checked, and that a build's id depends on all of its loads. It has 32 bits, so two builds could share one.
 - That a kill, a power cut, a failing disk or a second build leaves all of a build's loads or none.
+- That an empty `--out` keeps its rights or is left untouched. Owners, groups, modes and umasks are drawn on a simulated disk, and a shared folder and access lists are tried on a real one.
 - What's printed, including the timeline, its states and the count left out, and the exit codes.

@@ -1,7 +1,5 @@
-// The command line, and all reading and writing of files.
+// The command line. Every file is read or saved from here.
 import cli
-import error
-import file_trees
 import io
 import system
 import ./activities { Week }
@@ -11,6 +9,7 @@ import ./contacts { Contact, Sending }
 import ./cutoff { Cut }
 import ./dictionary { Dictionary }
 import ./load_file { Codec, Flaw, Load }
+import ./out_folder { NotSaved }
 import ./report
 import ./sequences { Ticks }
 import ./source { Mistake }
@@ -145,21 +144,9 @@ fn cut_week(file: cli.File, take week: Week, until: Tick?) -> Cut {
 
 // The folder appears whole or not at all, and never replaces one that has anything in it.
 fn save_loads(folder: Path, built: Build) {
-  options = system.TreeOptions {
-    max_total_bytes: Size.largest(),
-    max_entries: Size.largest(),
-    mode: 0o666,
-    allow_empty_target: true,
-  }
-
-  file_trees.save_tree_with(
-    folder,
-    options,
-    (edit tree) => for at, file in built.files {
-      tree.add_file(built.loads[at].label.file_name(), fill: add => add(file))
-    },
-  ) catch error.Error(e) {
-    fail Failure.inaccessible("{folder}: can't save the loads: {e.text()}")
+  names = built.loads.map(load => load.label.file_name())
+  out_folder.save(folder, names, built.files) catch NotSaved { message } {
+    fail Failure.inaccessible("{folder}: {message}")
   }
 }
 

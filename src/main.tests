@@ -871,8 +871,10 @@ test "the check's other failures come before the need for a whole build" with sc
   })
 }
 
-// The tests below give --out a folder that's already there.
-const me = 1000
+// The tests below give --out a folder that's already there. On the simulated disk a user has just
+// one group, so root stands in for a member of the operators' group.
+const root = 0
+const outsider = 1000
 const colleague = 1001
 const my_group = 100
 const operators = 200
@@ -893,14 +895,15 @@ fn names_in(folder: Path) -> List<Text> {
   main_host().run_function(() => io.list(folder)).map(entry => entry.name)
 }
 
-// Root makes the folder, and then I run the scene.
-fn with_out_folder(rights: Rights, umask: Int, scene: fn()) {
+// Root makes the folder, and then the scene runs as `me`.
+fn with_out_folder(rights: Rights, me: Int = root, umask: Int = 0o027, scene: fn()) {
   with_tool(() => {
     main_host().run_function(() => {
       file_details.chmod(".", 0o777)
       file_details.make_folder("loads", 0o700)
-      file_details.chown("loads", rights.user, rights.group)
-      file_details.chmod("loads", rights.mode)
+      folder = io.Folder.open_to_edit("loads")
+      file_details.set_metadata(folder, mode: rights.mode, user: rights.user, group: rights.group)
+      folder.sync()
     })
 
     main_host().edit_disk((edit disk) => {
@@ -913,26 +916,28 @@ fn with_out_folder(rights: Rights, umask: Int, scene: fn()) {
   })
 }
 
-const shared_folder = Rights { user: me, group: operators, mode: 0o2770 }
+const shared_folder = Rights { user: root, group: operators, mode: 0o2770 }
 
 test "a shared folder stays shared, and the other operators can read its loads" with scenarios {
-  with_out_folder(shared_folder, 0o027, () => {
+  with_out_folder(shared_folder, () => {
     expect run_command(build).exit_code == 0
     expect rights_of("loads") == shared_folder
-    expect rights_of("loads/load-002.bin") == Rights { user: me, group: operators, mode: 0o640 }
+    expect rights_of("loads/load-002.bin") == Rights { ..shared_folder, mode: 0o640 }
   })
 }
 
-const cannot_keep = CommandResult {
-  exit_code: 2,
-  stderr: "satload: loads: can't save the loads and keep this folder as it is:"
-    + " name a new folder inside it\n",
+fn cannot_keep(folder: Str) -> CommandResult {
+  CommandResult {
+    exit_code: 2,
+    stderr: "satload: {folder}: can't save the loads and keep this folder as it is:"
+      + " name a new folder inside it\n",
+  }
 }
 
 test "another user's folder is left alone, and I'm told what to do" with scenarios {
   theirs = Rights { user: colleague, group: operators, mode: 0o777 }
-  with_out_folder(theirs, 0o027, () => {
-    expect run_command(build) == cannot_keep
+  with_out_folder(theirs, me: each(root, outsider), () => {
+    expect run_command(build) == cannot_keep("loads")
     expect rights_of("loads") == theirs and read_file_bytes("loads/load-001.bin") is none
     expect run_command(build + "/new").exit_code == 0
   })
@@ -941,41 +946,44 @@ test "another user's folder is left alone, and I'm told what to do" with scenari
 type Mode = Int where 0 <= it <= 0o7777
 type Umask = Int where 0 <= it <= 0o077
 
-// The build may only be refused if the folder isn't mine to fill.
-fn expect_folder_kept(rights: Rights, umask: Umask) {
-  with_out_folder(rights, umask, () => {
+// The build may only be refused if the folder isn't mine to fill, or I'm not in its group.
+fn expect_folder_kept(rights: Rights, me: Int, umask: Umask) {
+  with_out_folder(rights, me, umask, () => {
     before = metadata_of("loads")
     beside = names_in(".")
     built = run_command(build)
     expect rights_of("loads") == rights
     expect names_in(".") == beside
 
-    if rights.user == me and rights.mode & 0o700 == 0o700 {
+    is_member = me == root or rights.group == my_group
+    if rights.user == me and rights.mode & 0o700 == 0o700 and is_member {
       expect built.exit_code == 0
       main_host().run_function(() => file_details.append("loads/other", [], 0o666))
       for name in ["load-001.bin", "load-002.bin"] {
         expect rights_of("loads/{name}") == rights_of("loads/other")
       }
     } else {
-      expect built == cannot_keep and metadata_of("loads") == before
+      expect built == cannot_keep("loads") and metadata_of("loads") == before
     }
   })
 }
 
-test "whoever may use the folder, a build doesn't change that, and its loads are like any new file" (
+test "any folder keeps its rights, and its loads are like any new file there" (
   mode: Mode,
   umask: Umask,
+  is_root: Bool,
   is_mine: Bool,
   is_my_group: Bool,
 ) with scenarios {
+  me = if is_root { root } else { outsider }
   user = if is_mine { me } else { colleague }
   group = if is_my_group { my_group } else { operators }
-  expect_folder_kept(Rights { user, group, mode }, umask)
-  expect_folder_kept(Rights { user: me, group, mode: mode | 0o700 }, umask)
+  expect_folder_kept(Rights { user, group, mode }, me, umask)
+  expect_folder_kept(Rights { user: me, group, mode: mode | 0o700 }, me, umask)
 }
 
 test "whatever fails, a shared folder stays shared, with all of the loads or none" with scenarios {
-  with_out_folder(shared_folder, 0o027, () => {
+  with_out_folder(shared_folder, () => {
     built = simulate(() => run_command(build))
     expect rights_of("loads") == shared_folder
     saved = names_in("loads")
@@ -985,10 +993,52 @@ test "whatever fails, a shared folder stays shared, with all of the loads or non
 }
 
 test "a build into a shared folder can be run again, whatever stopped it" with scenarios {
-  with_out_folder(shared_folder, 0o027, () => check_all_or_nothing(build))
+  with_out_folder(shared_folder, () => check_all_or_nothing(build))
 }
 
 test "two builds at once don't mix their loads in a shared folder" with scenarios {
   other = build.replace("week", "short")
-  with_out_folder(shared_folder, 0o027, () => check_concurrent(build, other, busy: ["busy"]))
+  with_out_folder(shared_folder, () => check_concurrent(build, other, busy: ["busy"]))
+}
+
+test "a folder that can't be replaced is left alone, and a new one inside it works" with scenarios {
+  out = each("loads", "loads/.", "link")
+  with_out_folder(shared_folder, () => {
+    main_host().run_function(() => file_details.make_symlink("loads", at: "link"))
+    if out == "loads" { main_host().edit_disk((edit disk) => disk.mount("loads")) }
+    before = metadata_of("loads")
+    expect run_command(build.replace("loads", out)) == cannot_keep(out)
+    expect metadata_of("loads") == before
+    expect run_command(build.replace("loads", "{out}/new")).exit_code == 0
+  })
+}
+
+test "a full disk isn't blamed on the folder" with scenarios {
+  with_out_folder(shared_folder, () => {
+    main_host().edit_disk((edit disk) => disk.free_bytes = 0)
+    expect run_command(build) == CommandResult {
+      exit_code: 2,
+      stderr: "satload: loads: can't save the loads: the disk is full\n",
+    }
+  })
+}
+
+test "a folder that Linux calls busy, as it does a mount point, is refused in the same way"
+    with scenarios {
+  with_out_folder(shared_folder, () => {
+    Fs.rename.answer_next(:failed(:busy))
+    expect run_command(build) == cannot_keep("loads")
+  })
+}
+
+test "what a killed build left behind isn't mistaken for this one's draft" with scenarios {
+  with_out_folder(shared_folder, () => {
+    // Remains that others may open are never cleared away.
+    main_host().run_function(() => io.make_folders(".partial-tree-of-loads/.partial-tree-1"))
+    if each(false, true) {
+      write_file(".partial-tree-of-loads/.partial-tree-1/load-001.bin", "")
+    }
+
+    expect run_command(build).exit_code == 0 and rights_of("loads") == shared_folder
+  })
 }
