@@ -77,16 +77,12 @@ pub fn build(
     fail Mistake { line: week.lines[call], message }
   }
 
-  // This comes first, so that a week that no contacts could help is refused for its own fault.
-  var portions = splitting.split(dictionary, week.schedule, requested) catch stretch {
-    fail too_large(dictionary, week, stretch)
-  }
-
-  if contacts is some(listed) {
-    portions = splitting.split_for_contacts(
-      dictionary, week.schedule, requested, listed, send_after,
-    ) catch stuck {
-      fail unsendable(week, stuck)
+  portions = splitting.split(
+    dictionary, week.schedule, requested, contacts, send_after,
+  ) catch failure {
+    fail match failure {
+      NoSafeStop(stretch) => too_large(dictionary, week, stretch)
+      NoContact(stuck) => unsendable(week, stuck)
     }
   }
 
@@ -119,11 +115,10 @@ fn encode(codec: Codec, portions: [Schedule]) -> List<List<u8>> {
 
 fn too_large(dictionary: Dictionary, week: Week, stretch: NoSafeStop) -> Mistake {
   calls = week.schedule.portion(stretch.start, stretch.end)
-  room = splitting.room_for(dictionary, week.schedule, stretch.start, stretch.end)
   Mistake {
     line: week.lines[stretch.start],
     message: "there's no safe place to stop from tick {calls.first_tick()} to {calls.last_tick()},"
-      + " and that stretch needs {room.excess(dictionary.limits)}",
+      + " and that stretch needs {stretch.room.excess(dictionary.limits)}",
   }
 }
 

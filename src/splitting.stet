@@ -1,4 +1,5 @@
 // Chooses where one load ends and the next begins. A position is a count of the calls before it.
+// Loads are only measured here, by a `Meter`. The builder encodes them, and checks the real sizes.
 import ./contacts { Contact, Gap, capacity }
 import ./dictionary { Dictionary, Room }
 import ./equipment { Equipment, ends_safe }
@@ -7,8 +8,8 @@ import ./route { Stranded }
 import ./schedule { Event, Schedule, in_tick_order }
 import ./sequences { Ticks }
 
-// The calls in `start..end` don't fit in one load, and it isn't safe to stop among them.
-pub data NoSafeStop { start: Size, end: Size }
+// The calls in `start..end` take more room than a load has, and it isn't safe to stop among them.
+pub data NoSafeStop { start: Size, end: Size, room: Room }
 
 // The calls before this position are the longest start of the week that can be split and sent.
 pub data NoContact { position: Size }
@@ -59,16 +60,17 @@ pub fn safe_stops(dictionary: Dictionary, week: Schedule, events: [Event]) -> Li
   stops
 }
 
-// This measures a load by encoding it, so there's no estimate that could differ from the file.
-pub fn room_for(dictionary: Dictionary, week: Schedule, start: Size, end: Size) -> Room {
-  load = week.portion(start, end)
-  load.room(load_file.frame_bytes + load_file.encode_body(dictionary, load).size)
-}
-
 spec fn call_count(loads: [Schedule]) -> Int { loads.sum(load => load.calls.size) }
 
-// Splits the week at safe stops. Each load goes as far as it can, which takes the fewest loads.
-pub fn split(dictionary: Dictionary, week: Schedule, events: [Event]) -> List<Schedule> {
+// Splits the week at safe stops, into the fewest loads that fit the satellite and that the contacts
+// can carry. Without contacts, every load counts as one that can be sent.
+pub fn split(
+  dictionary: Dictionary,
+  week: Schedule,
+  events: [Event],
+  contacts: List<Contact>? = none,
+  send_after: Ticks? = none,
+) -> List<Schedule> {
   proved require in_tick_order(events)
 
   // Each activity goes whole into one load, and they keep their order.
@@ -84,64 +86,19 @@ pub fn split(dictionary: Dictionary, week: Schedule, events: [Event]) -> List<Sc
   }
 
   stops: List<Size> = [0] + safe_stops(dictionary, week, events) + [week.calls.size]
-  var loads = List<Schedule>(), from = 0
-  while from < stops.size - 1 {
-    invariant 0 <= from < stops.size and call_count(loads) == stops[from]
-
-    to = from + furthest_stop(dictionary, week, stops[from..])
-    if to == from { fail NoSafeStop { start: stops[from], end: stops[from + 1] } }
-    loads.push(week.portion(stops[from], stops[to]))
-    from = to
-  }
-
-  loads
-}
-
-// Returns the index of the furthest stop that a load can reach from the first. The search doubles
-// before it halves, so that its cost depends on the size of a load and not of the week.
-fn furthest_stop(dictionary: Dictionary, week: Schedule, stops: [Size]) -> Int {
-  var reached = 0, too_far = stops.size
-  while reached + 1 < too_far {
-    tried = min(2 * reached + 1, (reached + too_far) / 2)
-    if room_for(dictionary, week, stops[0], stops[tried]).fits(dictionary.limits) {
-      reached = tried
-    } else {
-      too_far = tried
-    }
-  }
-
-  reached
-}
-
-// Splits the week at safe stops, into the fewest loads that the contacts can carry.
-pub fn split_for_contacts(
-  dictionary: Dictionary,
-  week: Schedule,
-  events: [Event],
-  contacts: [Contact],
-  send_after: Ticks?,
-) -> List<Schedule> {
-  proved require in_tick_order(events)
-
-  // Contacts only change which of the safe stops are used.
-  claim if succeeds {
-    call_count(result) == week.calls.size
-      and every i in 0..result.size { result[i].is_portion(week, call_count(result[..i])) }
-  }
-
-  claim if succeeds {
-    every i in 1..result.size {
-      is_safe_stop(dictionary, week, events, call_count(result[..i]))
-    }
-  }
-
-  stops: List<Size> = [0] + safe_stops(dictionary, week, events) + [week.calls.size]
   last = stops.size - 1
-  capacities = List.filled_by(last, at => capacity(contacts, gap_at(week, stops, at, send_after)))
   var meter = Meter(dictionary, week)
+
+  // This comes first, so that a week that no contacts could help is refused for its own fault.
+  furthest = furthest_that_fit(meter, stops, dictionary.limits)
+  capacities = contacts.map(listed => {
+    List.filled_by(last, at => capacity(listed, gap_at(week, stops, at, send_after)))
+  })
+
   chosen = route.best(last, (from, to) => {
-    room = meter.room(stops[from], stops[to])
-    room.fits(dictionary.limits) and room.bytes <= capacities[from]
+    if to > furthest[from] { return false }
+    most_bytes = capacities else return true
+    meter.room(stops[from], stops[to]).bytes <= most_bytes[from]
   }) catch Stranded { stop } {
     fail NoContact { position: stops[stop] }
   }
@@ -154,6 +111,24 @@ pub fn split_for_contacts(
   }
 
   loads
+}
+
+// Returns, for each stop but the last, the index of the furthest that a load from there has room to
+// reach. Leaving out a call never makes a load larger, so each reaches as far as the one before.
+fn furthest_that_fit(take meter: Meter, stops: [Size], limits: Room) -> List<Size> {
+  last = stops.size - 1
+  var furthest = List<Size>(), to: Size = 0
+  for from, start in stops[..last] {
+    while to < last and meter.room(start, stops[to + 1]).fits(limits) { to += 1 }
+    if to == from {
+      end = stops[from + 1]
+      fail NoSafeStop { start, end, room: meter.room(start, end) }
+    }
+
+    furthest.push(to)
+  }
+
+  furthest
 }
 
 // Returns when a load that starts at this stop can be sent. That doesn't depend on where the load

@@ -31,7 +31,12 @@ test split_example {
   2, 7, 999 => [5, 4]
   1, 9, 999 => [4, 1, 3, 1]
   2, 9, 70  => [4, 1, 3, 1]
-  2, 3, 999 => fails NoSafeStop { start: 0, end: 4 }
-  0, 9, 999 => fails NoSafeStop { start: 0, end: 4 }
-  2, 9, 0   => fails NoSafeStop { start: 0, end: 4 }
+  2, 3, 999 => fails NoSafeStop { start: 0, end: 4, .. }
+  0, 9, 999 => fails NoSafeStop { start: 0, end: 4, .. }
+  2, 9, 0   => fails NoSafeStop { start: 0, end: 4, .. }
+}
+
+test "a stretch that doesn't fit is reported with the room that it takes" {
+  expect split_example(2, 9, 64) fails NoSafeStop { room, .. }
+    and room == Room { sequence_slots: 1, call_slots: 4, bytes: 65 }
 }
