@@ -6,10 +6,21 @@ import server/scenarios {
   write_file,
 }
 import ./samples
+import ./scenes/camera {
+  camera_dictionary, first_timeline, second_timeline, snapshots, three_contacts, with_camera,
+  with_two_loads,
+}
 
-const build = "build dictionary sequences week --out loads"
+// Command lines, and options to add to them.
+pub const build = "build dictionary sequences week --out loads"
+pub const check_first = "check dictionary loads/load-001.bin"
+pub const check_second = "check dictionary loads/load-002.bin"
+pub const check_both = "check dictionary loads/load-002.bin loads/load-001.bin"
+pub const against_week = " --sequences sequences --activities week"
+pub const by_contacts = " --contacts contacts"
 
-fn with_tool(scene: fn()) {
+// Starts with the example mission, and a second week that takes just one load.
+pub fn with_tool(scene: fn()) {
   scenarios.run(
     main,
     autostart: false,
@@ -23,9 +34,22 @@ fn with_tool(scene: fn()) {
   )
 }
 
-fn refused(message: Str) -> CommandResult {
+pub fn refused(message: Str) -> CommandResult {
   CommandResult { exit_code: 1, stderr: "satload: {message}\n" }
 }
+
+pub fn inaccessible(message: Str) -> CommandResult {
+  CommandResult { exit_code: 2, stderr: "satload: {message}\n" }
+}
+
+fn misused(message: Str) -> CommandResult {
+  CommandResult { exit_code: 2, stderr: "satload: {message} (see --help)\n" }
+}
+
+pub fn without_stdout(ran: CommandResult) -> CommandResult { CommandResult { ..ran, stdout: "" } }
+
+// Returns what a check printed before its verdict.
+pub fn timelines_in(checked: CommandResult) -> Text { checked.stdout.cut_text("Passed").0 }
 
 test "builds the example" with scenarios {
   with_tool(() => {
@@ -92,7 +116,7 @@ test "a week that's unsafe, too large or empty stops the build, and nothing is s
 test "a file that's missing or isn't text is named" with scenarios {
   with_tool(() => {
     expect run_command(build.replace("week", "lost"))
-      == CommandResult { exit_code: 2, stderr: "satload: lost: no such file or folder\n" }
+      == inaccessible("lost: no such file or folder")
     write_file("week", [u8(255)])
     expect run_command(build) == refused("week: it isn't UTF-8 text")
   })
@@ -110,10 +134,8 @@ test "older loads are never replaced" with scenarios {
   with_tool(() => {
     expect run_command(build).exit_code == 0
     before = read_file_bytes("loads/load-001.bin")
-    expect run_command(build.replace("week", "short")) == CommandResult {
-      exit_code: 2,
-      stderr: "satload: loads: can't save the loads: it already exists\n",
-    }
+    expect run_command(build.replace("week", "short"))
+      == inaccessible("loads: can't save the loads: it already exists")
 
     expect read_file_bytes("loads/load-001.bin") == before
   })
@@ -127,13 +149,10 @@ test "two builds at once don't mix their loads" with scenarios {
   with_tool(() => check_concurrent(build, build.replace("week", "short"), busy: ["busy"]))
 }
 
-const check_both = "check dictionary loads/load-002.bin loads/load-001.bin"
-const against_week = " --sequences sequences --activities week"
-
 test "the check prints the timeline and the states" with scenarios {
   with_tool(() => {
     expect run_command(build.replace("week", "short")).exit_code == 0
-    expect run_command("check dictionary loads/load-001.bin") == CommandResult {
+    expect run_command(check_first) == CommandResult {
       stdout: """
         load 1 of 1
           7  CAMERA power=on   -> camera=on
@@ -153,10 +172,9 @@ test "the check compares loads, in any order, with the activities" with scenario
     whole = run_command(check_both + against_week)
     expect whole.exit_code == 0 and whole.stdout.ends_with("exactly those requested.\n")
 
-    first = "check dictionary loads/load-001.bin"
-    expect run_command(first).stdout.contains("Passed: 1 of 2 loads checked")
-    partial = run_command(first + against_week)
-    expect CommandResult { ..partial, stdout: "" } == refused(
+    expect run_command(check_first).stdout.contains("Passed: 1 of 2 loads checked")
+    partial = run_command(check_first + against_week)
+    expect without_stdout(partial) == refused(
       "the loads run nothing more where the activities ask for HEATER level=high at tick 90000"
     )
 
@@ -184,7 +202,7 @@ test "loads aren't said to be as requested if the request differs, or isn't give
     write_file("week", samples.week_text.replace(from, to))
     checked = run_command(check_both + against_week)
     expect not checked.stdout.contains("requested") and not checked.stdout.contains("Passed")
-    expect CommandResult { ..checked, stdout: "" }
+    expect without_stdout(checked)
       == refused("the loads run {found} where the activities ask for {wanted}")
   })
 }
@@ -195,7 +213,7 @@ test "an unsafe load's timeline is shown, and it fails" with scenarios {
     write_file("dictionary", samples.dictionary_text.replace("high safe=off", "high safe=low"))
     checked = run_command(check_both)
     expect checked.stdout.contains("ends UNSAFE") and not checked.stdout.contains("Passed")
-    expect CommandResult { ..checked, stdout: "" } == refused(
+    expect without_stdout(checked) == refused(
       "load 1: HEATER at tick 3800 leaves heater=off, and nothing restores the safe heater=low"
     )
   })
@@ -206,7 +224,7 @@ test "the timeline shows every state that a command changes, and those left unsa
     expect run_command(build.replace("week", "short")).exit_code == 0
     effect = "sets camera=$power"
     write_file("dictionary", samples.dictionary_text.replace(effect, "{effect}\nsets heater=high"))
-    expect run_command("check dictionary loads/load-001.bin").stdout == """
+    expect run_command(check_first).stdout == """
       load 1 of 1
         7  CAMERA power=on   -> camera=on heater=high
         9  CAMERA power=off  -> camera=off
@@ -224,8 +242,7 @@ test "the check refuses a damaged load, and one from another build" with scenari
     write_file("week", samples.week_text.replace(from, to))
     expect run_command(build + "2").exit_code == 0
     mixed = run_command("check dictionary loads/load-001.bin loads2/load-002.bin")
-    expect CommandResult { ..mixed, stdout: "" }
-      == refused("load 2: it's from a different build than load 1")
+    expect without_stdout(mixed) == refused("load 2: it's from a different build than load 1")
 
     whole = read_file_bytes("loads/load-001.bin") else panic("it was built")
     write_file("cut", whole[..50])
@@ -250,7 +267,7 @@ test "a load that's too large is refused without being expanded" with scenarios 
     expect run_command(build).exit_code == 0
 
     write_file("dictionary", samples.dictionary_text.replace("bytes 128", "bytes {bytes}"))
-    expect run_command("check dictionary loads/load-001.bin") == refused(message)
+    expect run_command(check_first) == refused(message)
   })
 }
 
@@ -266,88 +283,9 @@ test "an option that's given twice is refused, so that no file is ignored" with 
 
   with_tool(() => {
     expect run_command(build).exit_code == 0
-    expect run_command(command)
-      == CommandResult { exit_code: 2, stderr: "satload: {option} was given twice (see --help)\n" }
+    expect run_command(command) == misused("{option} was given twice")
   })
 }
-
-// The rest use a smaller mission, whose loads take 42, 47 or 52 bytes for one to three snapshots.
-const camera_dictionary = """
-  limit sequence_slots 1
-  limit call_slots 3
-  limit bytes 128
-  state camera off on safe=off
-  command CAMERA 0x20
-    arg power off on
-    sets camera=$power
-  command EXPOSE 0x23
-    arg ms 1..5000
-    needs camera=on
-  """
-
-const camera_sequences = """
-  sequence SNAP ms
-    +0 CAMERA power=on
-    +60 EXPOSE ms=$ms
-    +70 CAMERA power=off
-  """
-
-const by_contacts = " --contacts contacts"
-const three_contacts = """
-  # first, last, station, bytes per tick
-  2500 2600 TROLL 2
-  300 400 TROLL 2
-  100 200 KIRUNA 4
-  """
-
-fn snapshots(count: Size) -> Text {
-  List.filled_by(count, at => "{1000 * (at + 1)} SNAP ms={10 * (at + 1)}\n").join("")
-}
-
-fn with_camera(week: Str, ground: Str, scene: fn()) {
-  with_tool(() => {
-    write_file("dictionary", camera_dictionary)
-    write_file("sequences", camera_sequences)
-    write_file("week", week)
-    write_file("contacts", ground)
-    scene()
-  })
-}
-
-// Builds two loads of two snapshots each, with no regard to contacts.
-fn with_two_loads(ground: Str, scene: fn()) {
-  with_camera(snapshots(4), ground, () => {
-    write_file("pairs", camera_dictionary.replace("call_slots 3", "call_slots 2"))
-    expect run_command(build.replace("dictionary", "pairs")).exit_code == 0
-    scene()
-  })
-}
-
-const first_timeline = """
-  load 1 of 2
-    1000  CAMERA power=on   -> camera=on
-    1060  EXPOSE ms=10
-    1070  CAMERA power=off  -> camera=off
-    2000  CAMERA power=on   -> camera=on
-    2060  EXPOSE ms=20
-    2070  CAMERA power=off  -> camera=off
-    ends safe: camera=off
-
-
-  """
-
-const second_timeline = """
-  load 2 of 2
-    3000  CAMERA power=on   -> camera=on
-    3060  EXPOSE ms=30
-    3070  CAMERA power=off  -> camera=off
-    4000  CAMERA power=on   -> camera=on
-    4060  EXPOSE ms=40
-    4070  CAMERA power=off  -> camera=off
-    ends safe: camera=off
-
-
-  """
 
 test "the check says how to send each load, after its verdicts" with scenarios {
   (options, request_verdict) =
@@ -377,13 +315,13 @@ test "the check names the first load that can't be sent, and gives no verdict" w
 
 test "with contacts, part of a build passes only if it starts at load 1" with scenarios {
   with_two_loads(three_contacts, () => {
-    expect run_command("check dictionary loads/load-001.bin" + by_contacts) == CommandResult {
+    expect run_command(check_first + by_contacts) == CommandResult {
       stdout: first_timeline
         + "Passed: 1 of 2 loads checked, each within the limits and ending safe.\n"
         + "load 1: send by KIRUNA from tick 100 to 111\n",
     }
 
-    expect run_command("check dictionary loads/load-002.bin" + by_contacts) == CommandResult {
+    expect run_command(check_second + by_contacts) == CommandResult {
       ..refused("--contacts needs the loads from load 1 on"),
       stdout: second_timeline,
     }
@@ -391,8 +329,7 @@ test "with contacts, part of a build passes only if it starts at load 1" with sc
 }
 
 test "the check's other failures come before those of sending" with scenarios {
-  command =
-    "check dictionary loads/load-002.bin" + each(" loads/load-002.bin", against_week, " week")
+  command = check_second + each(" loads/load-002.bin", against_week, " week")
   with_two_loads("", () => {
     without = run_command(command)
     expect without.exit_code == 1 and run_command(command + by_contacts) == without
@@ -621,15 +558,13 @@ test "every input is read whole, before the tick is applied" with scenarios {
 
 test "a tick that couldn't start an activity is a wrong command line" with scenarios {
   tick = each("", "-1", "-0", "+2500", "0x9C4", "2_500", "2500.0", "25e2", "9223372036854775808")
-  command = each(build, check_first)
+  command = each(build, check_first + against_week)
   (option, others) = each(("--until", ""), ("--send-after", by_contacts))
   with_camera(snapshots(4), "", () => {
-    expect run_command(command + others + " {option}={tick}")
-      == CommandResult { exit_code: 2, stderr: "satload: {option} must be a tick (see --help)\n" }
+    expect run_command(command + others + " {option}={tick}") == misused("{option} must be a tick")
   })
 }
 
-const check_first = "check dictionary loads/load-001.bin" + against_week
 const only_timeline = first_timeline.replace("1 of 2", "1 of 1")
 
 // Builds one load, with the first two of four snapshots.
@@ -651,7 +586,7 @@ test "the check says what's left out, after all of its other lines" with scenari
 
   with_half_built(() => {
     write_file("week", week)
-    expect run_command(check_first + options + " --until 2500") == CommandResult {
+    expect run_command(check_first + against_week + options + " --until 2500") == CommandResult {
       stdout: only_timeline
         + "Passed: 1 of 1 load checked, each within the limits and ending safe.\n"
         + "The commands and ticks are exactly those requested.\n"
@@ -669,7 +604,7 @@ test "the check fails if the loads run more or less than the week up to the tick
   )
 
   with_half_built(() => {
-    expect run_command(check_first + options) == CommandResult {
+    expect run_command(check_first + against_week + options) == CommandResult {
       ..refused("the loads run {found} where the activities ask for {wanted}"),
       stdout: only_timeline,
     }
@@ -686,22 +621,18 @@ test "the check prints no timeline if the week can't be read whole, or cut" with
 
   with_half_built(() => {
     write_file("week", snapshots(4) + later)
-    expect run_command(check_first + " --until {tick}") == refused(message)
+    expect run_command(check_first + against_week + " --until {tick}") == refused(message)
   })
 }
 
 test "the check takes a tick only with the activities" with scenarios {
   with_half_built(() => {
-    expect run_command("check dictionary loads/load-001.bin --until 2500") == CommandResult {
-      exit_code: 2,
-      stderr: "satload: --until needs --activities (see --help)\n",
-    }
+    expect run_command(check_first + " --until 2500") == misused("--until needs --activities")
   })
 }
 
 test "a follow-on build isn't sent until the earlier one has run" with scenarios {
   after_early = by_contacts + " --send-after 9541"
-  check_rest = "check dictionary loads/load-001.bin"
   with_tool(() => {
     // The week's first day runs until tick 9541, and these contacts all end before that.
     write_file("contacts", samples.contacts_text)
@@ -713,13 +644,13 @@ test "a follow-on build isn't sent until the earlier one has run" with scenarios
     // Without the option, nothing is known of the first day.
     expect run_command(build + by_contacts).stdout
       .ends_with("KIRUNA        1200     1220        3\n")
-    expect CommandResult { ..run_command(check_rest + after_early), stdout: "" }
+    expect without_stdout(run_command(check_first + after_early))
       == refused("no contact can carry load 1")
 
     write_file("contacts", samples.contacts_text + "9000 9600 TROLL 2")
     expect run_command(build + "2" + after_early).stdout
       .ends_with("TROLL         9542     9583        0\n")
-    expect run_command(check_rest + after_early).stdout
+    expect run_command(check_first + after_early).stdout
       .ends_with("load 1: send by TROLL from tick 9542 to 9583\n")
   })
 }
@@ -744,7 +675,7 @@ test "the split, the backups and the check follow from the tick to send after" w
         """,
     }
 
-    timelines = run_command(check_both).stdout.cut_text("Passed").0
+    timelines = timelines_in(run_command(check_both))
     expect run_command(check_both + against_week + by_contacts + " --send-after 2070")
       == CommandResult {
         stdout: timelines
@@ -766,17 +697,15 @@ test "nothing can be sent after a tick that leaves no time before the first acti
     expect run_command(build + options)
       == refused("week:1: no contact can carry the activity at tick 3000")
     expect run_command(build + by_contacts + " --send-after 2998").exit_code == 0
-    expect CommandResult { ..run_command(check_both + options), stdout: "" }
+    expect without_stdout(run_command(check_both + options))
       == refused("no contact can carry load 1")
   })
 }
 
 test "a tick to send after is only taken with contacts" with scenarios {
   with_half_built(() => {
-    expect run_command(each(build, check_first) + " --send-after 5") == CommandResult {
-      exit_code: 2,
-      stderr: "satload: --send-after needs --contacts (see --help)\n",
-    }
+    expect run_command(each(build, check_first + against_week) + " --send-after 5")
+      == misused("--send-after needs --contacts")
   })
 }
 
@@ -803,8 +732,8 @@ test "a state that's needed but never set is refused" with scenarios {
 test "load 1 of the whole week doesn't pass as its first day" with scenarios {
   with_tool(() => {
     expect run_command(build).exit_code == 0
-    timeline = run_command("check dictionary loads/load-001.bin").stdout.cut_text("Passed").0
-    expect run_command(check_first + " --until 86399") == CommandResult {
+    timeline = timelines_in(run_command(check_first))
+    expect run_command(check_first + against_week + " --until 86399") == CommandResult {
       ..refused("--activities needs all 2 loads of the build"),
       stdout: timeline,
     }
@@ -813,10 +742,11 @@ test "load 1 of the whole week doesn't pass as its first day" with scenarios {
 
 test "part of a build that can be sent still doesn't pass as requested" with scenarios {
   with_two_loads(three_contacts, () => {
-    expect run_command(check_first + by_contacts + " --until 2070") == CommandResult {
-      ..refused("--activities needs all 2 loads of the build"),
-      stdout: first_timeline,
-    }
+    expect run_command(check_first + against_week + by_contacts + " --until 2070")
+      == CommandResult {
+        ..refused("--activities needs all 2 loads of the build"),
+        stdout: first_timeline,
+      }
   })
 }
 
@@ -841,7 +771,7 @@ test "only a whole build passes as requested, even if a part runs just the activ
     } else {
       expect checked == CommandResult {
         ..refused("--activities needs all 3 loads of the build"),
-        stdout: alone.stdout.cut_text("Passed").0,
+        stdout: timelines_in(alone),
       }
     }
   })
@@ -867,7 +797,7 @@ test "the check's other failures come before the need for a whole build" with sc
   with_two_loads("", () => {
     write_file("week", week)
     checked = run_command("check dictionary loads/load-00{number}.bin" + against_week + options)
-    expect CommandResult { ..checked, stdout: "" } == refused(message)
+    expect without_stdout(checked) == refused(message)
   })
 }
 
@@ -927,11 +857,9 @@ test "a shared folder stays shared, and the other operators can read its loads" 
 }
 
 fn cannot_keep(folder: Str) -> CommandResult {
-  CommandResult {
-    exit_code: 2,
-    stderr: "satload: {folder}: can't save the loads and keep this folder as it is:"
-      + " name a new folder inside it\n",
-  }
+  inaccessible(
+    "{folder}: can't save the loads and keep this folder as it is: name a new folder inside it"
+  )
 }
 
 test "another user's folder is left alone, and I'm told what to do" with scenarios {
@@ -1016,10 +944,7 @@ test "a folder that can't be replaced is left alone, and a new one inside it wor
 test "a full disk isn't blamed on the folder" with scenarios {
   with_out_folder(shared_folder, () => {
     main_host().edit_disk((edit disk) => disk.free_bytes = 0)
-    expect run_command(build) == CommandResult {
-      exit_code: 2,
-      stderr: "satload: loads: can't save the loads: the disk is full\n",
-    }
+    expect run_command(build) == inaccessible("loads: can't save the loads: the disk is full")
   })
 }
 
