@@ -80,3 +80,14 @@ pub const second_timeline = """
 
 
   """
+
+// Builds one load, with the first two of four snapshots.
+pub fn with_half_built(scene: fn()) {
+  with_camera(snapshots(4), three_contacts, () => {
+    expect run_command(build + " --until 2500").exit_code == 0
+    scene()
+  })
+}
+
+// What the check prints for that load.
+pub const only_timeline = first_timeline.replace("1 of 2", "1 of 1")
