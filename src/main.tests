@@ -23,6 +23,7 @@ pub fn with_tool(scene: fn()) {
       ("dictionary", samples.dictionary_text),
       ("sequences", samples.sequences_text),
       ("week", samples.week_text),
+      ("contacts", samples.contacts_text),
       ("short", "7 CAMERA power=on\n9 CAMERA power=off"),
     ],
     scene,

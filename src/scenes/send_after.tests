@@ -19,8 +19,7 @@ const later_contacts = """
 test "a follow-on build isn't sent until the earlier one has run" with scenarios {
   after_early = by_contacts + " --send-after 9541"
   with_tool(() => {
-    // The week's first day runs until tick 9541, and these contacts all end before that.
-    write_file("contacts", samples.contacts_text)
+    // The week's first day runs until tick 9541, and its contacts all end before that.
     write_file("week", samples.week_text.lines().last_items(4).join("\n"))
     expect run_command(build + after_early)
       == refused("week:1: no contact can carry the activity at tick 90000")

@@ -1,13 +1,24 @@
 // Both commands with --until.
 import server/scenarios { CommandResult, read_file_bytes, run_command, write_file }
 import ../main { against_week, build, by_contacts, check_first, refused, with_tool }
+import ../samples
 import ./camera { only_timeline, snapshots, three_contacts, with_camera, with_half_built }
+
+const camera_by_hand = snapshots(2) + "3000 CAMERA power=on\n4000 CAMERA power=off"
 
 const two_snapshots_summary = """
   file          first tick  last tick  sequences  calls   bytes
   load-001.bin        1000       2070        1/1    2/3  47/128
 
   """
+
+// The refusal is the same with or without contacts, and nothing is saved.
+fn expect_no_build(until: Int, message: Str) {
+  for options in ["", by_contacts] {
+    expect run_command(build + options + " --until {until}") == refused(message)
+    expect read_file_bytes("loads/load-001.bin") is none
+  }
+}
 
 test "builds up to a tick, as if the week had been trimmed by hand" with scenarios {
   with_camera(snapshots(4), "", () => {
@@ -85,57 +96,55 @@ test "every input is read whole, before the tick is applied" with scenarios {
   })
 }
 
-test "a tick that's too early, inside an activity or unsafe stops the build" with scenarios {
+test "a tick that's too early or inside an activity stops the build" with scenarios {
   (tick, message) = each(
     (999, "week: there are no activities up to tick 999"),
     (1000, "week:1: can't stop at tick 1000: this activity runs from tick 1000 to 1070"),
     (2069, "week:2: can't stop at tick 2069: this activity runs from tick 2000 to 2070"),
+  )
+
+  with_camera(camera_by_hand, three_contacts, () => expect_no_build(tick, message))
+}
+
+test "an unsafe end is blamed on the tick if something is left out, and otherwise on the week"
+    with scenarios {
+  (week, tick, message) = each(
     (
+      samples.week_text,
+      3690,
+      "week:3: can't stop at tick 3690: HEATER at tick 3000 leaves heater=low,"
+        + " and the safe state is heater=off",
+    ),
+    (
+      camera_by_hand,
       3500,
       "week:3: can't stop at tick 3500: CAMERA at tick 3000 leaves camera=on,"
         + " and the safe state is camera=off",
     ),
-  )
-
-  options = each("", by_contacts)
-  with_camera(snapshots(2) + "3000 CAMERA power=on\n4000 CAMERA power=off", three_contacts, () => {
-    expect run_command(build + options + " --until {tick}") == refused(message)
-    expect read_file_bytes("loads/load-001.bin") is none
-  })
-}
-
-test "a tick that comes before the heater is turned off is blamed, and not the week"
-    with scenarios {
-  with_tool(() => {
-    expect run_command(build + " --until 3690") == refused(
-      "week:3: can't stop at tick 3690: HEATER at tick 3000 leaves heater=low,"
-        + " and the safe state is heater=off"
-    )
-  })
-}
-
-test "an unsafe end is only blamed on the tick if something is left out" with scenarios {
-  (week, message) = each(
     (
       snapshots(1) + "3000 CAMERA power=on\n3500 EXPOSE ms=30\n4000 CAMERA power=off",
+      3600,
       "week:2: can't stop at tick 3600: CAMERA at tick 3000 leaves camera=on,"
         + " and the safe state is camera=off",
     ),
     (
       "3601 EXPOSE ms=1\n5 CAMERA power=on",
+      3600,
       "week:2: can't stop at tick 3600: CAMERA at tick 5 leaves camera=on,"
         + " and the safe state is camera=off",
     ),
     (
       "5 CAMERA power=on",
+      3600,
       "week:1: CAMERA at tick 5 leaves camera=on, and nothing restores the safe camera=off",
     ),
   )
 
-  with_camera(week, "", () => {
-    expect run_command(build + " --until 3600") == refused(message)
-    expect read_file_bytes("loads/load-001.bin") is none
-  })
+  if week == samples.week_text {
+    with_tool(() => expect_no_build(tick, message))
+  } else {
+    with_camera(week, three_contacts, () => expect_no_build(tick, message))
+  }
 }
 
 test "the check says what's left out, after all of its other lines" with scenarios {

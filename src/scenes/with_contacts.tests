@@ -1,16 +1,14 @@
 // Both commands with --contacts.
-import server/scenarios { CommandResult, read_file_bytes, run_command, write_file }
+import server/scenarios { CommandResult, read_file_bytes, run_command }
 import ../main {
   against_week, build, by_contacts, check_both, check_first, check_second, refused, with_tool,
 }
-import ../samples
 import ./camera {
   first_timeline, second_timeline, snapshots, three_contacts, with_camera, with_two_loads,
 }
 
 test "builds the example around its contacts" with scenarios {
   with_tool(() => {
-    write_file("contacts", samples.contacts_text)
     expect run_command(build + by_contacts) == CommandResult {
       stdout: """
         file          first tick  last tick  sequences  calls   bytes  station  send from  send to  backups
