@@ -1,4 +1,5 @@
-// These tests run the real main on a simulated machine.
+// These tests run the real main on a simulated machine. They cover a plain build, reading the
+// inputs and the command line. The tests in scenes/ and out_folder.tests share these helpers.
 import server/scenarios { CommandResult, read_file_bytes, run_command, write_file }
 import ./samples
 import ./scenes/camera {
@@ -111,6 +112,29 @@ test "a comment can't hide an activity that an editor shows on the next line" wi
   })
 }
 
+test "both commands refuse a state that nothing sets, whether or not it's needed" with scenarios {
+  (text, week, message) = each(
+    (
+      samples.dictionary_text.trim_suffix("  sets heater=$level\n"),
+      "5 HEATER level=high",
+      "dictionary:11: no command sets heater",
+    ),
+    (
+      camera_dictionary.replace("  sets camera=$power\n", ""),
+      "5 CAMERA power=on",
+      "dictionary:4: no command sets camera",
+    ),
+  )
+
+  with_tool(() => {
+    expect run_command(build).exit_code == 0
+    write_file("dictionary", text)
+    write_file("week", week)
+    expect run_command(each(build + "2", check_both)) == refused(message)
+    expect read_file_bytes("loads2/load-001.bin") is none
+  })
+}
+
 test "an option that's given twice is refused, so that no file is ignored" with scenarios {
   (command, option) = each(
     (check_both + " --activities short" + against_week, "--activities"),
@@ -143,25 +167,5 @@ test "a tick that couldn't start an activity is a wrong command line" with scena
   (option, others) = each(("--until", ""), ("--send-after", by_contacts))
   with_camera(snapshots(4), "", () => {
     expect run_command(command + others + " {option}={tick}") == misused("{option} must be a tick")
-  })
-}
-
-test "a dictionary that has lost its last line can't hide that the heater is on" with scenarios {
-  with_tool(() => {
-    expect run_command(build).exit_code == 0
-    write_file("dictionary", samples.dictionary_text.trim_suffix("  sets heater=$level\n"))
-    write_file("week", "5 HEATER level=high")
-    expect run_command(each(build + "2", check_both))
-      == refused("dictionary:11: no command sets heater")
-    expect read_file_bytes("loads2/load-001.bin") is none
-  })
-}
-
-test "a state that's needed but never set is refused" with scenarios {
-  with_two_loads("", () => {
-    write_file("dictionary", camera_dictionary.replace("  sets camera=$power\n", ""))
-    write_file("week", "5 CAMERA power=on")
-    expect run_command(each(build + "2", check_both))
-      == refused("dictionary:4: no command sets camera")
   })
 }

@@ -158,24 +158,18 @@ test "only a whole build passes as requested, even if a part runs just the activ
   })
 }
 
-test "load 1 of the whole week doesn't pass as its first day" with scenarios {
+test "load 1 of a whole week doesn't pass as the week's start, even if it can be sent"
+    with scenarios {
+  partial = refused("--activities needs all 2 loads of the build")
   with_tool(() => {
     expect run_command(build).exit_code == 0
-    timeline = timelines_in(run_command(check_first))
-    expect run_command(check_first + against_week + " --until 86399") == CommandResult {
-      ..refused("--activities needs all 2 loads of the build"),
-      stdout: timeline,
-    }
+    expect run_command(check_first + against_week + " --until 86399")
+      == CommandResult { ..partial, stdout: timelines_in(run_command(check_first)) }
   })
-}
 
-test "part of a build that can be sent still doesn't pass as requested" with scenarios {
   with_two_loads(three_contacts, () => {
     expect run_command(check_first + against_week + by_contacts + " --until 2070")
-      == CommandResult {
-        ..refused("--activities needs all 2 loads of the build"),
-        stdout: first_timeline,
-      }
+      == CommandResult { ..partial, stdout: first_timeline }
   })
 }
 
