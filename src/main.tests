@@ -3,7 +3,7 @@
 import server/scenarios { CommandResult, read_file_bytes, run_command, write_file }
 import ./samples
 import ./scenes/camera {
-  camera_dictionary, snapshots, with_camera, with_half_built, with_two_loads,
+  camera_dictionary, heated_week, snapshots, with_camera, with_half_built, with_heater,
 }
 
 // Command lines, and options to add to them.
@@ -60,6 +60,19 @@ test "builds the example" with scenarios {
 
     expect read_file_bytes("loads/load-001.bin")?.size == 87
     expect read_file_bytes("loads/load-002.bin")?.size == 83
+  })
+}
+
+test "a load's ticks run from its first call to its last command" with scenarios {
+  with_heater(heated_week, () => {
+    expect run_command(build) == CommandResult {
+      stdout: """
+        file          first tick  last tick  sequences  calls   bytes
+        load-001.bin        1000       1500        1/1    4/4  53/128
+        load-002.bin        2000       2050        1/1    1/4  38/128
+
+        """,
+    }
   })
 }
 

@@ -4,6 +4,7 @@ import server/scenarios {
   write_file,
 }
 import ./main { build, inaccessible, with_tool }
+import ./scenes/camera { heated_week, with_heater }
 
 // On the simulated disk a user has just one group, so root stands in for a member of the operators'
 // group.
@@ -91,6 +92,14 @@ test "older loads are never replaced" with scenarios {
       == inaccessible("loads: can't save the loads: it already exists")
 
     expect read_file_bytes("loads/load-001.bin") == before
+  })
+}
+
+test "part of a week doesn't replace the whole week's loads" with scenarios {
+  with_heater(heated_week, () => {
+    expect run_command(build).exit_code == 0
+    expect run_command(build + " --until 1500")
+      == inaccessible("loads: can't save the loads: it already exists")
   })
 }
 

@@ -91,3 +91,30 @@ pub fn with_half_built(scene: fn()) {
 
 // What the check prints for that load.
 pub const only_timeline = first_timeline.replace("1 of 2", "1 of 1")
+
+pub const heater_dictionary = camera_dictionary.replace("call_slots 3", "call_slots 4") + """
+
+  state heater off low safe=off
+  command HEATER 0x40
+    arg level off low
+    sets heater=$level
+  """
+
+// Three commands share tick 1060, and WARM's first command comes after its call.
+pub const heated_week = """
+  2000 WARM
+  1060 HEATER level=low
+  1060 EXPOSE ms=1
+  1000 SNAP ms=5000
+  1500 HEATER level=off
+  """
+
+// Adds a heater and a fourth call slot. The only contact comes after all of `heated_week`.
+pub fn with_heater(week: Str, scene: fn()) {
+  warm = "sequence WARM\n+5 HEATER level=low\n+50 HEATER level=off"
+  with_camera(week, "9000 9100 TROLL 2", () => {
+    write_file("dictionary", heater_dictionary)
+    write_file("sequences", "{camera_sequences}\n{warm}")
+    scene()
+  })
+}

@@ -1,12 +1,43 @@
 // The check command, by itself and with --activities.
 import server/scenarios { CommandResult, read_file_bytes, run_command, write_file }
 import ../main {
-  against_week, build, by_contacts, check_both, check_first, refused, timelines_in, with_tool,
-  without_stdout,
+  against_week, build, by_contacts, check_both, check_first, check_second, refused, timelines_in,
+  with_tool, without_stdout,
 }
 import ../samples
 import ./camera {
-  camera_dictionary, first_timeline, snapshots, three_contacts, with_camera, with_two_loads,
+  camera_dictionary, first_timeline, heated_week, heater_dictionary, snapshots, three_contacts,
+  with_camera, with_heater, with_two_loads,
+}
+
+const snapshot_timeline = """
+  load 1 of 2
+    1000  CAMERA power=on   -> camera=on
+    1060  EXPOSE ms=5000
+    1060  HEATER level=low  -> heater=low
+    1060  EXPOSE ms=1
+    1070  CAMERA power=off  -> camera=off
+    1500  HEATER level=off  -> heater=off
+    ends safe: camera=off heater=off
+
+
+  """
+
+const warming_timeline = """
+  load 2 of 2
+    2005  HEATER level=low  -> heater=low
+    2050  HEATER level=off  -> heater=off
+    ends safe: camera=off heater=off
+
+
+  """
+
+// Builds the two loads whose timelines are above.
+fn with_heated_loads(scene: fn()) {
+  with_heater(heated_week, () => {
+    expect run_command(build).exit_code == 0
+    scene()
+  })
 }
 
 test "the check prints the timeline and the states" with scenarios {
@@ -20,6 +51,41 @@ test "the check prints the timeline and the states" with scenarios {
           ends safe: camera=off shutter=closed pointing=sun radio=off heater=off
 
         Passed: 1 of 1 load checked, each within the limits and ending safe.
+
+        """,
+    }
+  })
+}
+
+test "commands at one tick are shown in the order that their activities start" with scenarios {
+  with_heated_loads(() => {
+    expect run_command(check_both) == CommandResult {
+      stdout: snapshot_timeline
+        + warming_timeline
+        + "Passed: 2 of 2 loads checked, each within the limits and ending safe.\n",
+    }
+  })
+}
+
+test "a later load is judged by itself, from the safe state of the dictionary that's given"
+    with scenarios {
+  with_heated_loads(() => {
+    expect run_command(check_second) == CommandResult {
+      stdout: warming_timeline
+        + "Passed: 1 of 2 loads checked, each within the limits and ending safe.\n",
+    }
+
+    write_file("dictionary", heater_dictionary.replace("low safe=off", "low safe=low"))
+    expect run_command(check_second) == CommandResult {
+      ..refused(
+        "load 2: HEATER at tick 2050 leaves heater=off, and nothing restores the safe heater=low"
+      ),
+      stdout: """
+        load 2 of 2
+          2005  HEATER level=low
+          2050  HEATER level=off  -> heater=off
+          ends UNSAFE: camera=off heater=off
+
 
         """,
     }
@@ -194,5 +260,13 @@ test "the check's other failures come before the need for a whole build" with sc
     write_file("week", week)
     checked = run_command("check dictionary loads/load-00{number}.bin" + against_week + options)
     expect without_stdout(checked) == refused(message)
+  })
+}
+
+test "a start of the week that can't be sent is refused for that, and not for being a part"
+    with scenarios {
+  with_heated_loads(() => {
+    expect run_command(check_first + against_week + " --until 1500" + by_contacts)
+      == CommandResult { ..refused("no contact can carry load 1"), stdout: snapshot_timeline }
   })
 }

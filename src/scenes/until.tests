@@ -2,7 +2,9 @@
 import server/scenarios { CommandResult, read_file_bytes, run_command, write_file }
 import ../main { against_week, build, by_contacts, check_first, refused, with_tool }
 import ../samples
-import ./camera { only_timeline, snapshots, three_contacts, with_camera, with_half_built }
+import ./camera {
+  only_timeline, snapshots, three_contacts, with_camera, with_half_built, with_heater,
+}
 
 const camera_by_hand = snapshots(2) + "3000 CAMERA power=on\n4000 CAMERA power=off"
 
@@ -145,6 +147,12 @@ test "an unsafe end is blamed on the tick if something is left out, and otherwis
   } else {
     with_camera(week, three_contacts, () => expect_no_build(tick, message))
   }
+}
+
+test "an unmet need isn't blamed on the tick" with scenarios {
+  with_heater("1000 SNAP ms=10\n1070 EXPOSE ms=20\n2000 WARM", () => {
+    expect_no_build(1500, "week:2: EXPOSE at tick 1070 needs camera=on, but camera=off")
+  })
 }
 
 test "the check says what's left out, after all of its other lines" with scenarios {

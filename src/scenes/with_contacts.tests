@@ -4,7 +4,8 @@ import ../main {
   against_week, build, by_contacts, check_both, check_first, check_second, refused, with_tool,
 }
 import ./camera {
-  first_timeline, second_timeline, snapshots, three_contacts, with_camera, with_two_loads,
+  first_timeline, heated_week, second_timeline, snapshots, three_contacts, with_camera, with_heater,
+  with_two_loads,
 }
 
 test "builds the example around its contacts" with scenarios {
@@ -95,6 +96,16 @@ test "a week that's refused without contacts gets the same refusal with them" wi
   with_camera(snapshots(4) + "{fault}\n".repeat(4), each("", three_contacts), () => {
     without = run_command(build)
     expect without.exit_code == 1 and run_command(build + by_contacts) == without
+  })
+}
+
+test "a stretch that's too large is reported before an earlier activity that has no contact"
+    with scenarios {
+  with_heater("500 HEATER level=off\n{heated_week}\n1065 EXPOSE ms=2", () => {
+    expect run_command(build + by_contacts) == refused(
+      "week:5: there's no safe place to stop from tick 1000 to 1500,"
+        + " and that stretch needs 5 call slots (the limit is 4)"
+    )
   })
 }
 
