@@ -99,19 +99,6 @@ pub fn check_loads(dictionary: Dictionary, loads: [Load]) {
   }
 }
 
-// Checks that none of the build's loads is missing. They have already passed `check_loads`.
-pub fn check_whole(loads: [Load]) {
-  claim succeeds == every at, load in loads {
-    load.label.number == at + 1 and load.label.count == loads.size
-  }
-
-  for at, load in loads {
-    if load.label.number != at + 1 or load.label.count != loads.size {
-      fail Flaw { message: "--activities needs all {load.label.count} loads of the build" }
-    }
-  }
-}
-
 // The whole load arrives in one contact, when no earlier load is running and it isn't yet due.
 pub spec fn arrives_in_time(contacts: [Contact], loads: [Load], at: Int, sending: Sending) -> Bool {
   load = loads.get(at) else return false
@@ -228,4 +215,17 @@ pub fn check_request(dictionary: Dictionary, found: [Event], requested: [Event])
 fn describe(dictionary: Dictionary, events: [Event], at: Int) -> Text {
   event = events.get(at) else return "nothing more"
   "{event.show(dictionary)} at tick {event.tick}"
+}
+
+// Checks that none of the build's loads is missing. They have already passed `check_loads`.
+pub fn check_whole(loads: [Load]) {
+  claim succeeds == every at, load in loads {
+    load.label.number == at + 1 and load.label.count == loads.size
+  }
+
+  for at, load in loads {
+    if load.label.number != at + 1 or load.label.count != loads.size {
+      fail Flaw { message: "--activities needs all {load.label.count} loads of the build" }
+    }
+  }
 }

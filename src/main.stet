@@ -11,6 +11,7 @@ import ./dictionary { Dictionary }
 import ./load_file { Codec, Flaw, Load }
 import ./out_folder { NotSaved }
 import ./report
+import ./schedule { Event }
 import ./sequences { Ticks }
 import ./source { Mistake }
 
@@ -205,6 +206,70 @@ fn read_load(codec: Codec, file: cli.File) -> Load {
   }
 }
 
+// Returns the loads in the order of their numbers.
+fn read_loads(codec: Codec, files: [cli.File]) -> List<Load> {
+  var loads = files.map(file => read_load(codec, file))
+  loads.sort_by(load => load.label.number)
+  loads
+}
+
+// The loads, and what else they're checked against. There's a request if activities were given.
+data CheckInputs { loads: List<Load>, request: Cut?, ground: List<Contact>? }
+
+// The first mistake is the one that's reported, so the week is read first, but only cut once every
+// file has been read.
+fn read_check_inputs(codec: Codec, options: CheckOptions) -> CheckInputs {
+  (some(sequences_file), some(week_file)) = (options.sequences, options.activities) else {
+    loads = read_loads(codec, options.loads)
+    return CheckInputs { loads, request: none, ground: read_contacts(options.contacts) }
+  }
+
+  week = read_week(codec.dictionary, sequences_file, week_file)
+  loads = read_loads(codec, options.loads)
+  ground = read_contacts(options.contacts)
+  CheckInputs { loads, request: cut_week(week_file, week, options.until), ground }
+}
+
+fn print_timelines(known: Dictionary, loads: [Load]) {
+  for load in loads {
+    if load.room().fits(known.limits) { Console.print(report.timeline(known, load)) }
+  }
+}
+
+// Fails with the first flaw, so the order of these checks decides which refusal is given. Returns
+// how each load is sent, if there are contacts.
+fn judge(known: Dictionary, inputs: CheckInputs, send_after: Ticks?) -> List<Sending>? {
+  // The loads only use the request's ticks. The proof of `run_check` needs this for --until.
+  claim if succeeds and inputs.request is some(cut) {
+    every event in checker.expand(inputs.loads) {
+      any asked: Event {
+        cut.kept.schedule.asks_for(asked) and asked.tick == event.tick
+      }
+    }
+  }
+
+  CheckInputs { loads, request, ground } = inputs
+  checker.check_loads(known, loads)
+  if request is some(cut) {
+    checker.check_request(known, checker.expand(loads), cut.kept.schedule.timeline())
+  }
+
+  sendings = ground.map(listed => checker.check_sending(listed, loads, send_after))
+
+  // This belongs with `check_request`, but it comes last because part of a build is only refused
+  // for being a part if nothing else is wrong with it.
+  if request is not none { checker.check_whole(loads) }
+  sendings
+}
+
+fn print_verdicts(inputs: CheckInputs, sendings: List<Sending>?, until: Tick?) {
+  CheckInputs { loads, request, .. } = inputs
+  Console.print(report.verdict(loads))
+  if request is not none { Console.print(report.request_verdict()) }
+  if sendings is some(plan) { Console.print(report.sending_verdict(plan)) }
+  if request is some(cut) and until is not none { Console.print(report.left_out(cut.left_out)) }
+}
+
 fn run_check(options: CheckOptions) {
   // No file is skipped, and a check can't succeed without the verdicts that it was asked for.
   claim before report.verdict(passed) { passed.size == options.loads.size }
@@ -239,48 +304,15 @@ fn run_check(options: CheckOptions) {
   claim if succeeds and options.until is not none { report.left_out called }
 
   codec = read_codec(options.dictionary)
-  known = codec.dictionary
-  var week: Week? = none
-  if options.sequences is some(sequences_file) and options.activities is some(activities_file) {
-    week = read_week(known, sequences_file, activities_file)
-  }
+  inputs = read_check_inputs(codec, options)
 
-  var loads = options.loads.map(file => read_load(codec, file))
-  loads.sort_by(load => load.label.number)
-  ground = read_contacts(options.contacts)
-
-  var cut: Cut? = none
-  if options.activities is some(file) and take week is some(whole) {
-    cut = cut_week(file, whole, options.until)
-  }
-
-  // The timeline comes before the verdict, since it shows how a bad load goes wrong.
-  for load in loads {
-    if load.room().fits(known.limits) { Console.print(report.timeline(known, load)) }
-  }
-
-  var sendings: List<Sending>? = none
-  {
-    checker.check_loads(known, loads)
-    if cut is some(requested) {
-      checker.check_request(known, checker.expand(loads), requested.kept.schedule.timeline())
-    }
-
-    if ground is some(listed) {
-      sendings = checker.check_sending(listed, loads, options.send_after?.tick)
-    }
-
-    if cut is not none { checker.check_whole(loads) }
-  } catch Flaw { message } {
+  // The timelines come before the verdict, since they show how a bad load goes wrong.
+  print_timelines(codec.dictionary, inputs.loads)
+  sendings = judge(codec.dictionary, inputs, options.send_after?.tick) catch Flaw { message } {
     fail Failure.refused(message)
   }
 
-  Console.print(report.verdict(loads))
-  if cut is not none { Console.print(report.request_verdict()) }
-  if sendings is some(plan) { Console.print(report.sending_verdict(plan)) }
-  if options.until is not none and cut is some(requested) {
-    Console.print(report.left_out(requested.left_out))
-  }
+  print_verdicts(inputs, sendings, options.until)
 }
 
 fn report_error(exit_code: u8, message: Str) -> u8 {
