@@ -199,3 +199,13 @@ test "a full disk isn't blamed on the folder" with scenarios {
     expect run_command(build) == inaccessible("loads: can't save the loads: the disk is full")
   })
 }
+
+test "an error in reading the folder's rights is only blamed on the folder if it's a refusal"
+    with scenarios {
+  with_out_folder(shared_folder, () => {
+    FileInfo.get_attribute.answer_next(:failed(:denied))
+    expect run_command(build) == cannot_keep("loads")
+    FileInfo.get_attribute.answer_next(:failed(:busy))
+    expect run_command(build) == inaccessible("loads: can't save the loads: it's busy")
+  })
+}
