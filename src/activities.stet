@@ -2,14 +2,13 @@
 import ./arguments
 import ./dictionary { Dictionary }
 import ./schedule { Call, Schedule, Target, commands_stay_in_range }
-import ./sequences { Sequence, Ticks, parse_ticks }
+import ./sequences { Sequence, parse_ticks }
 import ./source { Line, Mistake }
 
 // What the operators asked for.
 pub data Week {
   schedule: Schedule,
-  lines: List<Int>,       // the line in their file for each call
-  cut_at: Ticks? = none,  // their file has more activities, which start after this tick
+  lines: List<Int>,  // the line in their file for each call
 }
 
 // The call has the tick, the name and the values that are written on the line.

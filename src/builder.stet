@@ -4,7 +4,7 @@ import ./activities { Week }
 import ./checker { arrives_in_time, check_loads, check_sending, expand, runs_before, same_commands }
 import ./contacts { Contact, Sending }
 import ./dictionary { Dictionary }
-import ./equipment { Hazard, ends_safe }
+import ./equipment { ends_safe }
 import ./load_file { Codec, Flaw, Label, Load }
 import ./schedule { Schedule }
 import ./sequences { Ticks }
@@ -14,6 +14,7 @@ import ./splitting { NoContact, NoSafeStop }
 // The files in order, what each reads back as, and how each is sent if contacts were given.
 pub data Build { files: List<List<u8>>, loads: List<Load>, sendings: List<Sending>? }
 
+// Fails with a `Hazard` if the week is unsafe, and with a `Mistake` if it can't be split.
 pub fn build(
   codec: Codec,
   week: Week,
@@ -73,9 +74,7 @@ pub fn build(
 
   dictionary = codec.dictionary
   requested = week.schedule.timeline()
-  equipment.check(dictionary, requested, week.cut_at) catch Hazard { call, message } {
-    fail Mistake { line: week.lines[call], message }
-  }
+  equipment.check(dictionary, requested)
 
   portions = splitting.split(
     dictionary, week.schedule, requested, contacts, send_after,

@@ -1,12 +1,26 @@
 import random
 import ./activities
-import ./cutoff
+import ./cutoff { Cut }
 import ./dictionary { Room }
+import ./equipment { Hazard }
 import ./samples { kestrel, week_of }
 import ./sequences
 
+// Builds what's kept, and words a hazard as the command does.
+fn build_cut(
+  codec: Codec,
+  cut: Cut,
+  ground: List<Contact>? = none,
+  send_after: Ticks? = none,
+) -> Build {
+  build(codec, cut.kept, ground, send_after) catch Hazard(hazard) { fail cut.blame(hazard) }
+}
+
+fn uncut(week: Week) -> Cut { cutoff.cut(week, none) }
+
 test "a week that ends unsafe is refused at the line that's to blame" {
-  expect build(Codec(kestrel()), week_of("9 CLOSE_SHUTTER\n5 RADIO power=on")) fails Mistake {
+  week = week_of("9 CLOSE_SHUTTER\n5 RADIO power=on")
+  expect build_cut(Codec(kestrel()), uncut(week)) fails Mistake {
     line: 2,
     message: "RADIO at tick 5 leaves radio=on, and nothing restores the safe radio=off",
   }
@@ -34,7 +48,8 @@ table Ending | text: Str {
 
 fn files_from(texts: [Text]) -> List<List<u8>> {
   known = dictionary.parse(texts[0])
-  build(Codec(known), activities.parse(texts[2], known, sequences.parse(texts[1], known))).files
+  week = activities.parse(texts[2], known, sequences.parse(texts[1], known))
+  build_cut(Codec(known), uncut(week)).files
 }
 
 test "however a line of any input ends, the loads are the same or the build stops" {
@@ -253,16 +268,17 @@ fn mission(listed: [Activity], limits: Room) -> (Codec, Week) {
 
 type Outcome = one_load | several_loads | refused(Refusal)
 
-fn expect_refusal(codec: Codec, week: Week, refusal: Refusal) -> Outcome {
-  expect build(codec, week) fails Mistake { message, .. } and message.contains(refusal.phrase)
+fn expect_refusal(codec: Codec, cut: Cut, refusal: Refusal) -> Outcome {
+  expect build_cut(codec, cut) fails Mistake { message, .. } and message.contains(refusal.phrase)
   :refused(refusal)
 }
 
 fn compare_with_model(listed: [Activity], limits: Room) -> Outcome {
   (codec, week) = mission(listed, limits)
+  whole = uncut(week)
   in_order = listed.sorted_by(activity => activity.beat)
-  if model_hazard(in_order) is some(hazard) { return expect_refusal(codec, week, hazard) }
-  count = model_fewest_loads(in_order, limits) else return expect_refusal(codec, week, :too_large)
+  if model_hazard(in_order) is some(hazard) { return expect_refusal(codec, whole, hazard) }
+  count = model_fewest_loads(in_order, limits) else return expect_refusal(codec, whole, :too_large)
 
   files = build(codec, week).files
   expect files.size == count
@@ -419,8 +435,8 @@ fn compare_with_contacts(
   send_after: Ticks?,
 ) -> Change {
   (codec, week) = mission(listed, limits)
-  without = build(codec, week) catch mistake {
-    expect build(codec, week, ground, send_after) fails Mistake { line, message }
+  without = build_cut(codec, uncut(week)) catch mistake {
+    expect build_cut(codec, uncut(week), ground, send_after) fails Mistake { line, message }
       and Mistake { line, message } == mistake
     return :same_refusal
   }
@@ -536,29 +552,30 @@ fn compare_up_to(listed: [Activity], limits: Room, tick: Ticks) -> CutOutcome {
   }
 
   cut = cutoff.cut(week, tick)
-  expect cut.left_out.map(call => Int(call.tick))
+  left_out = cut.left_out?.calls else []
+  expect left_out.map(call => Int(call.tick))
     == listed.map(activity => activity.tick()).filter(start => start > tick).sorted()
 
   outcome = compare_with_model(trimmed, limits)
   if outcome == :refused(:left_unsafe) {
-    expect build(codec, cut.kept) fails Mistake { line, message }
+    expect build_cut(codec, cut) fails Mistake { line, message }
       and Mistake { line, message } == model_unsafe_stop(listed, tick)
-    return if cut.left_out.is_empty() { :unsafe_week } else { :unsafe_stop }
+    return if left_out.is_empty() { :unsafe_week } else { :unsafe_stop }
   }
 
   if outcome is :refused(refusal) {
-    _ = expect_refusal(codec, cut.kept, refusal)
+    _ = expect_refusal(codec, cut, refusal)
     return :part_refused
   }
 
   built = build(codec, cut.kept)
   expect built.files == build(codec, mission(trimmed, limits).1).files
-  expect built.loads.sum(load => load.schedule.calls.size) + cut.left_out.size == listed.size
+  expect built.loads.sum(load => load.schedule.calls.size) + left_out.size == listed.size
 
   runs = model_runs(listed.sorted_by(activity => activity.beat))
   expect expand(built.loads).map(event => "{event.tick} {event.show(codec.dictionary)}")
     == runs.filter(run => run.tick <= tick).map(run => run.line())
-  if cut.left_out.is_empty() { :nothing_left_out } else { :part_built }
+  if left_out.is_empty() { :nothing_left_out } else { :part_built }
 }
 
 test "agrees with the model on weeks that are cut at a tick, or just beside one" {

@@ -1,7 +1,7 @@
 // Judges loads by what their files hold, with no help from the code that split them.
 import ./contacts { Contact, Gap, Sending, choose }
 import ./dictionary { Dictionary, Room }
-import ./equipment { Hazard, ends_safe, meets_needs }
+import ./equipment { ends_safe, meets_needs }
 import ./load_file { Flaw, Load }
 import ./schedule { Event, Schedule }
 import ./sequences { Ticks }
@@ -19,8 +19,8 @@ pub fn check_load(dictionary: Dictionary, load: Load) {
     fail flaw(load, "it needs {load.room().excess(dictionary.limits)}")
   }
 
-  equipment.check(dictionary, load.schedule.timeline()) catch Hazard { message, .. } {
-    fail flaw(load, message)
+  equipment.check(dictionary, load.schedule.timeline()) catch hazard {
+    fail flaw(load, hazard.message())
   }
 }
 
@@ -217,11 +217,15 @@ fn describe(dictionary: Dictionary, events: [Event], at: Int) -> Text {
   "{event.show(dictionary)} at tick {event.tick}"
 }
 
-// Checks that none of the build's loads is missing. They have already passed `check_loads`.
-pub fn check_whole(loads: [Load]) {
-  claim succeeds == every at, load in loads {
+pub spec fn is_whole(loads: [Load]) -> Bool {
+  every at, load in loads {
     load.label.number == at + 1 and load.label.count == loads.size
   }
+}
+
+// Checks that none of the build's loads is missing. They have already passed `check_loads`.
+pub fn check_whole(loads: [Load]) {
+  claim succeeds == is_whole(loads)
 
   for at, load in loads {
     if load.label.number != at + 1 or load.label.count != loads.size {

@@ -1,11 +1,15 @@
 // Takes the part of the week that's up to a tick.
 import ./activities { Week }
+import ./equipment { Hazard }
 import ./schedule { Call, Event, Schedule }
 import ./sequences { Ticks }
 import ./source { Mistake }
 
-// The activities to load, as a week of their own, and the later ones in order.
-pub data Cut { kept: Week, left_out: List<Call> }
+// The activities to load, as a week of their own, and the others if the week was cut short.
+pub data Cut { kept: Week, left_out: LeftOut? }
+
+// The activities that start after a tick, in order.
+pub data LeftOut { after: Ticks, calls: List<Call> } where calls.size > 0
 
 // Keeps the whole week if there's no tick. Whether what's kept ends safe is judged later, as it is
 // for any week.
@@ -14,17 +18,20 @@ pub fn cut(take week: Week, until: Ticks?) -> Cut {
 
   // Each activity is either kept or left out, and those that start after the tick are left out.
   claim if succeeds {
-    result.left_out == (old week).schedule.calls[result.kept.schedule.calls.size..]
+    later = (old week).schedule.calls[result.kept.schedule.calls.size..]
+    if later.is_empty() {
+      result.left_out is none
+    } else {
+      result.left_out is some(rest) and rest.calls == later
+    }
   }
 
-  claim if succeeds and until is some(last) {
-    result.kept.schedule.is_portion((old week).schedule, 0)
-      and every call in result.left_out { call.tick > last }
-  }
-
-  // What's kept only counts as cut short if something is left out.
   claim if succeeds and until is not none {
-    result.kept.cut_at == if result.left_out.is_empty() { none } else { until }
+    result.kept.schedule.is_portion((old week).schedule, 0)
+  }
+
+  claim if succeeds and result.left_out is some(rest) {
+    rest.after == until and every call in rest.calls { call.tick > rest.after }
   }
 
   // What's kept runs all of the week's commands up to the tick, and nothing else.
@@ -43,7 +50,7 @@ pub fn cut(take week: Week, until: Ticks?) -> Cut {
         or any call in original.calls { call.tick <= last < call.last_tick(original.sequences) })
   }
 
-  tick = until else return Cut { kept: week, left_out: [] }
+  tick = until else return Cut { kept: week, left_out: none }
   whole = week.schedule
   count = whole.calls.partition_point(call => call.tick <= tick)
   if count == 0 {
@@ -53,12 +60,26 @@ pub fn cut(take week: Week, until: Ticks?) -> Cut {
   for at, call in whole.calls[..count] {
     end = call.last_tick(whole.sequences)
     if end > tick {
-      message = "can't stop at tick {tick}: this activity runs from tick {call.tick} to {end}"
-      fail Mistake { line: week.lines[at], message }
+      fail cannot_stop(tick, week.lines[at], "this activity runs from tick {call.tick} to {end}")
     }
   }
 
-  cut_at = if count < whole.calls.size { until } else { none }
-  kept = Week { schedule: whole.portion(0, count), lines: copy week.lines[..count], cut_at }
-  Cut { kept, left_out: copy whole.calls[count..] }
+  kept = Week { schedule: whole.portion(0, count), lines: copy week.lines[..count] }
+  if count == whole.calls.size { return Cut { kept, left_out: none } }
+  Cut { kept, left_out: LeftOut { after: tick, calls: copy whole.calls[count..] } }
+}
+
+// Words a hazard in what's kept. If the week was cut short, an unsafe end is blamed on the tick,
+// since the week itself may be fine.
+pub fn Cut.blame(self, hazard: Hazard) -> Mistake {
+  line = @kept.lines[hazard.call]
+  if @left_out is some(rest) and hazard.problem is :unsafe_end(cause, safe) {
+    return cannot_stop(rest.after, line, "{cause}, and the safe state is {safe}")
+  }
+
+  Mistake { line, message: hazard.message() }
+}
+
+fn cannot_stop(tick: Ticks, line: Int, reason: Str) -> Mistake {
+  Mistake { line, message: "can't stop at tick {tick}: {reason}" }
 }

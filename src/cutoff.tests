@@ -13,7 +13,7 @@ const listed = """
 // Returns the lines that are kept, and the ticks that are left out.
 fn cut_at(until: Ticks?) -> (List<Int>, List<Ticks>) {
   Cut { kept, left_out } = cut(week_of(listed), until)
-  (kept.lines, left_out.map(call => call.tick))
+  (kept.lines, left_out?.calls.map(call => call.tick) else [])
 }
 
 test cut_at {

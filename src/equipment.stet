@@ -1,13 +1,22 @@
 // Tracks the equipment's states as commands run. Every run starts from the safe state.
 import ./dictionary { Dictionary, Need }
 import ./schedule { Event }
-import ./sequences { Ticks }
 
 // The value of each of the dictionary's states.
 pub type Equipment { pub readonly values: List<Size> }
 
 // What's wrong with a timeline, and the position of the call to blame.
-pub data Hazard { call: Size, message: Text }
+pub data Hazard { call: Size, problem: Problem }
+
+// An unsafe end keeps its two phrases apart, so that a caller can word it in another way.
+pub type Problem = unmet_need(message: Text) | unsafe_end(cause: Text, safe: Text)
+
+pub fn Hazard.message(self) -> Text {
+  match @problem {
+    :unmet_need(message) => message
+    :unsafe_end(cause, safe) => "{cause}, and nothing restores the safe {safe}"
+  }
+}
 
 // A state has the value that the latest command to set it gave it, or else its safe one.
 pub spec fn value_after(dictionary: Dictionary, events: [Event], state: Size) -> Size? {
@@ -67,8 +76,7 @@ pub fn Equipment.first_unsafe(self, dictionary: Dictionary) -> Size? {
 }
 
 // Fails unless each command finds the states that it needs, and the last leaves them all safe.
-// If the timeline was cut short at a tick, then an unsafe end is blamed on that.
-pub fn check(dictionary: Dictionary, events: [Event], cut_at: Ticks? = none) {
+pub fn check(dictionary: Dictionary, events: [Event]) {
   claim succeeds == (meets_needs(dictionary, events) and ends_safe(dictionary, events))
 
   var equipment = Equipment(dictionary)
@@ -85,7 +93,7 @@ pub fn check(dictionary: Dictionary, events: [Event], cut_at: Ticks? = none) {
   }
 
   if equipment.first_unsafe(dictionary) is some(state) {
-    fail left_unsafe(dictionary, events, state, equipment.values[state], cut_at)
+    fail left_unsafe(dictionary, events, state, equipment.values[state])
   }
 }
 
@@ -93,26 +101,14 @@ fn unmet_need(dictionary: Dictionary, event: Event, need: Need, found: Size) -> 
   state = dictionary.states[need.state]
   message = "{dictionary.commands[event.command].name} at tick {event.tick}"
     + " needs {state.show(need.value)}, but {state.show(found)}"
-  Hazard { call: event.call, message }
+  Hazard { call: event.call, problem: :unmet_need(message) }
 }
 
-fn left_unsafe(
-  dictionary: Dictionary,
-  events: [Event],
-  position: Size,
-  found: Size,
-  cut_at: Ticks?,
-) -> Hazard {
+fn left_unsafe(dictionary: Dictionary, events: [Event], position: Size, found: Size) -> Hazard {
   state = dictionary.states[position]
   event = events.last_where(each => dictionary.commands[each.command].sets.has(position))
     else panic("only a command can make a state unsafe")
-  cause =
-    "{dictionary.commands[event.command].name} at tick {event.tick}" + " leaves {state.show(found)}"
-  safe = state.show(state.safe)
-  message = match cut_at {
-    some(tick) => "can't stop at tick {tick}: {cause}, and the safe state is {safe}"
-    none => "{cause}, and nothing restores the safe {safe}"
-  }
-
-  Hazard { call: event.call, message }
+  name = dictionary.commands[event.command].name
+  cause = "{name} at tick {event.tick} leaves {state.show(found)}"
+  Hazard { call: event.call, problem: :unsafe_end(cause, state.show(state.safe)) }
 }

@@ -1,8 +1,8 @@
 import ./samples { kestrel, week_of }
 
 fn verdict(text: Str) -> Text {
-  check(kestrel(), week_of(text).schedule.timeline()) catch Hazard { call, message } {
-    return "call {call}: {message}"
+  check(kestrel(), week_of(text).schedule.timeline()) catch Hazard(hazard) {
+    return "call {hazard.call}: {hazard.message()}"
   }
 
   "fine"

@@ -8,6 +8,7 @@ import ./checker
 import ./contacts { Contact, Sending }
 import ./cutoff { Cut }
 import ./dictionary { Dictionary }
+import ./equipment { Hazard }
 import ./load_file { Codec, Flaw, Load }
 import ./out_folder { NotSaved }
 import ./report
@@ -40,9 +41,7 @@ claim before report.request_verdict() {
 
 // And only if they're a whole build, so that no other load of it can run anything more.
 claim before report.request_verdict() {
-  last report.verdict(passed) returned _ and every at, load in passed {
-    load.label.number == at + 1 and load.label.count == passed.size
-  }
+  last report.verdict(passed) returned _ and checker.is_whole(passed)
 }
 
 // The activities that are counted as left out are all of those that the cut didn't keep.
@@ -191,8 +190,11 @@ fn run_build(options: BuildOptions) {
   week = read_week(codec.dictionary, options.sequences, options.activities)
   ground = read_contacts(options.contacts)
   cut = cut_week(options.activities, week, options.until)
-  built = builder.build(codec, cut.kept, ground, options.send_after?.tick) catch mistake {
-    fail refusal(options.activities, mistake)
+  built = builder.build(codec, cut.kept, ground, options.send_after?.tick) catch failure {
+    fail refusal(options.activities, match failure {
+      Hazard(hazard) => cut.blame(hazard)
+      Mistake(mistake) => mistake
+    })
   }
 
   save_loads(options.out.path(), built)
@@ -239,6 +241,12 @@ fn print_timelines(known: Dictionary, loads: [Load]) {
 // Fails with the first flaw, so the order of these checks decides which refusal is given. Returns
 // how each load is sent, if there are contacts.
 fn judge(known: Dictionary, inputs: CheckInputs, send_after: Ticks?) -> List<Sending>? {
+  // The proofs of the two rules on `request_verdict`, above, rely on this.
+  claim if succeeds and inputs.request is some(cut) {
+    checker.same_commands(checker.expand(inputs.loads), cut.kept.schedule.timeline())
+      and checker.is_whole(inputs.loads)
+  }
+
   // The loads only use the request's ticks. The proof of `run_check` needs this for --until.
   claim if succeeds and inputs.request is some(cut) {
     every event in checker.expand(inputs.loads) {

@@ -1,10 +1,10 @@
 // What the commands print.
 import unicode
 import ./contacts { Sending }
+import ./cutoff { LeftOut }
 import ./dictionary { Dictionary, Room }
 import ./equipment { Equipment }
 import ./load_file { Load }
-import ./schedule { Call }
 
 // Lists the ticks that each load covers, how much of the satellite's room it takes, and how it's
 // sent if contacts were given.
@@ -84,8 +84,8 @@ pub fn sending_verdict(sendings: [Sending]) -> Text {
   lines.join("\n")
 }
 
-// Counts the activities that aren't in the loads, which are in order of their ticks.
-pub fn left_out(calls: [Call]) -> Text {
-  start = if calls.first() is some(earliest) { ", from tick {earliest.tick}" } else { "" }
-  "activities left out: {calls.size}{start}"
+// Counts the activities that aren't in the loads, and gives the earliest one's tick.
+pub fn left_out(later: LeftOut?) -> Text {
+  rest = later else return "activities left out: 0"
+  "activities left out: {rest.calls.size}, from tick {rest.calls[0].tick}"
 }
