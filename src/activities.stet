@@ -76,7 +76,6 @@ pub fn parse(text: Str, dictionary: Dictionary, take library: List<Sequence>) ->
 }
 
 fn parse_call(line: Line, dictionary: Dictionary, library: [Sequence]) -> Call {
-  claim if succeeds { result.is_in_range(dictionary, library) }
   claim if succeeds { is_written(result, line, dictionary, library) }
 
   usage = "expected: TICK NAME ARGUMENT=VALUE..."

@@ -58,11 +58,11 @@ pub spec fn Argument.is_within(self, other: Argument) -> Bool {
 
 // Returns none unless the word is a value that this argument allows.
 pub fn Argument.value_of(self, word: Str) -> Int? {
-  claim if result is some(value) { @bounds.low <= value <= @bounds.high }
+  claim if result is some(value) { @allows(value) }
 
   // A number is taken as it's written or refused, and only refused if it's out of range.
   claim if @choices.is_empty() and source.parse_number(word) is some(number) {
-    if @bounds.low <= number <= @bounds.high { result == number } else { result is none }
+    if @allows(number) { result == number } else { result is none }
   }
 
   claim if not @choices.is_empty() and result is some(value) { @choices.get(value) == word }

@@ -31,6 +31,13 @@ pub fn build(
     same_commands(expand(result.loads), week.schedule.timeline())
   }
 
+  claim if succeeds and contacts is some(listed) {
+    result.sendings == check_sending(listed, result.loads, send_after)
+  }
+
+  // The claims below repeat what the checks imply, in an operator's terms, so that a slip in a
+  // check can't hide.
+
   // Whichever load is the last to arrive, nothing is left unsafe.
   claim if succeeds {
     every load in result.loads {
@@ -66,10 +73,6 @@ pub fn build(
     result.sendings is some(plan)
       and plan.size == result.loads.size
       and every at, sending in plan { arrives_in_time(listed, result.loads, at, sending) }
-  }
-
-  claim if succeeds and contacts is some(listed) {
-    result.sendings == check_sending(listed, result.loads, send_after)
   }
 
   dictionary = codec.dictionary

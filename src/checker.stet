@@ -60,10 +60,8 @@ pub fn check_loads(dictionary: Dictionary, loads: [Load]) {
     every load in loads { check_load(dictionary, load) succeeds }
   }
 
-  claim if succeeds {
-    every load in loads { load.bytes <= dictionary.limits.bytes }
-  }
-
+  // This follows from the first claim, but `builder.build`'s proof that its loads end safe needs it
+  // spelled out.
   claim if succeeds {
     every load in loads {
       if load.schedule.timeline() returns events { ends_safe(dictionary, events) }

@@ -186,9 +186,7 @@ pub spec fn Event.is_listed_before(self, other: Event) -> Bool {
 
 // Returns every command in the order that it runs. At one tick, earlier calls go first.
 pub fn Schedule.timeline(self) -> List<Event> {
-  claim every i in 0..result.size {
-    every j in 0..i { result[j].tick <= result[i].tick }
-  }
+  claim in_tick_order(result)
 
   // Nothing is added, moved or given another value.
   claim every event in result { @asks_for(event) }

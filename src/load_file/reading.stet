@@ -148,7 +148,7 @@ fn Reader.number(edit self) -> Int {
 }
 
 fn Reader.value(edit self, argument: Argument) -> Int {
-  claim if succeeds { argument.bounds.low <= result <= argument.bounds.high }
+  claim if succeeds { argument.allows(result) }
 
   var packed: u64 = 0
   for _ in 0..argument.bounds.width() { packed = 2 * packed + u64(@packed.unsigned(1)) }
