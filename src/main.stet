@@ -241,7 +241,14 @@ fn print_timelines(known: Dictionary, loads: [Load]) {
 // Fails with the first flaw, so the order of these checks decides which refusal is given. Returns
 // how each load is sent, if there are contacts.
 fn judge(known: Dictionary, inputs: CheckInputs, send_after: Ticks?) -> List<Sending>? {
-  // The proofs of the two rules on `request_verdict`, above, rely on this.
+  // These pass on what the checks prove, since the proofs about the verdicts need them.
+  claim if succeeds {
+    match inputs.ground {
+      some(listed) => result == checker.check_sending(listed, inputs.loads, send_after)
+      none => result is none
+    }
+  }
+
   claim if succeeds and inputs.request is some(cut) {
     checker.same_commands(checker.expand(inputs.loads), cut.kept.schedule.timeline())
       and checker.is_whole(inputs.loads)
