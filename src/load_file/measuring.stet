@@ -8,7 +8,7 @@ type Cost { bytes: Int, bits: Int }
 pub type Meter {
   dictionary: read Dictionary,
   week: read Schedule,
-  entries: List<Cost>,     // each sequence's entry in the table
+  entries: List<Cost?>,    // each sequence's entry in the table, once it has been needed
   call_counts: List<Int>,  // how many of the calls run each sequence
   slots: List<Size> = [],  // the sequences that they run, in the table's order
   total: Cost = Cost { bytes: 0, bits: 0 },
@@ -17,7 +17,7 @@ pub type Meter {
 }
 
 pub fn Meter.new(dictionary: Dictionary, week: Schedule) -> Meter {
-  entries = week.sequences.map(sequence => entry_cost(dictionary, sequence))
+  entries: List<Cost?> = List.filled(week.sequences.size, none)
   Meter { dictionary, week, entries, call_counts: List.filled(week.sequences.size, 0) }
 }
 
@@ -91,7 +91,9 @@ fn Meter.count_sequence(edit self, sequence: Size, sign: Int) -> Size {
 }
 
 fn Meter.count_entry(edit self, slot: Size, sign: Int) {
-  entry = @entries[@slots[slot]]
+  sequence = @slots[slot]
+  entry = @entries[sequence] else entry_cost(@dictionary, @week.sequences[sequence])
+  @entries[sequence] = entry
   @total.bits += sign * entry.bits
   @total.bytes += sign * entry.bytes
 
