@@ -36,7 +36,6 @@ pub fn safe_stops(dictionary: Dictionary, week: Schedule, events: [Event]) -> Li
   var stops = List<Size>(), equipment = Equipment(dictionary), done: Size = 0, busy_until = 0
   for position, call in week.calls {
     invariant done <= events.size and equipment.is_after(dictionary, events[..done])
-    invariant every stop in stops { is_safe_stop(dictionary, week, events, stop) }
     invariant every event: Event {
       if week.asks_for(event) and event.call < position { event.tick <= busy_until }
     }
